@@ -1,0 +1,14 @@
+# Notes
+
+## Open questions
+1. **Does a higher layer hide flags that it doesn't mention?** SPEC.md says "For each flag, a device's answer comes from the highest layer that has a rule matching the device". We count only the rules that set or clear that flag, both to pick the layer and within it. Otherwise a site rule about the reset delay would silently drop a shipped fix for the same device's capacity. To turn a flag off, clear it.
+2. **What is "narrowest" when a rule has two ranges?** We take the rule that matches the fewest devices: its number of vendors times its number of products. Neither range counts for more than the other.
+3. **How wide is an identifier?** SPEC.md doesn't say. We take 32 bits, which covers USB, PCI, HID and FireWire.
+
+## Rules that must always hold
+1. A rule only affects the devices in its ranges, and only the flags that it names.
+2. My override is never beaten by a lower layer, however narrow the rule there is.
+3. Within a layer, the narrowest matching rule decides a flag, and the later rule wins a tie.
+4. Every flag that a matching rule names is in the answer, traced to the one rule that decided it.
+5. The lint lists a pair, once, exactly when the two rules share a device and give some flag opposite values.
+6. A layer loads whole or not at all. A line that can't be read is never skipped.
