@@ -1,11 +1,4 @@
-const highest_id: Id = 0xffff_ffff
-
-fn range_of(vendors: (Id, Id), products: (Id, Id)) -> DeviceRange {
-  DeviceRange {
-    vendors: IdRange { first: vendors.0, last: vendors.1 },
-    products: IdRange { first: products.0, last: products.1 },
-  }
-}
+import ./samples { highest_id, range_of }
 
 test "a range includes both of its ends" {
   range = range_of((2, 3), (5, 7))

@@ -1,0 +1,81 @@
+import ./samples { SmallRule, devices_in, highest_id, layer_of, rule_of, small_layer, small_world }
+
+const reader = Device { vendor: 5, product: 5 }
+
+fn decide(layers: [Layer], flag: Str) -> Decision? { resolve(layers, reader).decisions.get(flag) }
+
+test "a device that no rule matches has no flags" {
+  expect resolve([], reader).decisions.is_empty()
+  others =
+    layer_of([rule_of((5, 5), (6, 9), [("a", true)]), rule_of((0, 4), (5, 5), [("a", true)])])
+  answer = resolve([layer_of([]), others], reader)
+  expect answer.decisions.is_empty() and not answer.is_set("a")
+}
+
+test "a higher layer beats a narrower rule in a lower one" {
+  lower = layer_of([rule_of((5, 5), (5, 5), [("a", true)])])
+  higher = layer_of([rule_of((0, 9), (0, 9), [("a", false)])])
+  expect decide([lower, higher], "a") == Decision { is_set: false, layer: 1, rule: 0 }
+  expect not resolve([lower, higher], reader).is_set("a")
+  expect resolve([higher, lower], reader).is_set("a")
+}
+
+test "a rule doesn't hide the flags that it says nothing about" {
+  lower = layer_of([rule_of((0, 9), (0, 9), [("a", true), ("b", true)])])
+  higher =
+    layer_of([rule_of((0, 9), (0, 9), [("b", false)]), rule_of((5, 5), (5, 5), [("c", true)])])
+  expect decide([lower, higher], "a") == Decision { is_set: true, layer: 0, rule: 0 }
+  expect decide([lower, higher], "b") == Decision { is_set: false, layer: 1, rule: 0 }
+  expect decide([lower, higher], "c") == Decision { is_set: true, layer: 1, rule: 1 }
+}
+
+test "the rule with the fewest devices wins, wherever it is in its layer" {
+  one_vendor = rule_of((5, 5), (0, 6), [("a", false)])
+  six_devices = rule_of((4, 5), (4, 6), [("a", true)])
+  expect decide([layer_of([one_vendor, six_devices])], "a")?.rule == 1
+  expect decide([layer_of([six_devices, one_vendor])], "a")?.rule == 0
+}
+
+test "the later rule wins a tie, even between different shapes" {
+  row = rule_of((5, 5), (2, 5), [("a", true)])
+  square = rule_of((5, 6), (5, 6), [("a", false)])
+  expect decide([layer_of([row, square])], "a") == Decision { is_set: false, layer: 0, rule: 1 }
+  expect decide([layer_of([square, row])], "a") == Decision { is_set: true, layer: 0, rule: 1 }
+}
+
+test "a rule for every device is the widest of all" {
+  everything = rule_of((0, highest_id), (0, highest_id), [("a", false)])
+  nearly = rule_of((0, highest_id), (1, highest_id), [("a", true)])
+  expect decide([layer_of([nearly, everything])], "a")?.rule == 0
+}
+
+// Follows the words of SPEC.md, one flag at a time.
+fn model_decision(layers: [Layer], device: Device, flag: Str) -> Decision? {
+  for layer in reverse 0..layers.size {
+    var candidates = List<(Int, Decision)>()
+    for at, rule in layers[layer].rules {
+      devices = devices_in(rule.devices)
+      if devices.has(device) and rule.flags.get(flag) is some(is_set) {
+        candidates.push((devices.size, Decision { is_set, layer, rule: at }))
+      }
+    }
+
+    if candidates.map(candidate => candidate.0).min() is some(narrowest) {
+      return candidates.last_where(candidate => candidate.0 == narrowest)?.1
+    }
+  }
+
+  none
+}
+
+test "every answer agrees with the model" (low: [SmallRule], mid: [SmallRule], top: [SmallRule]) {
+  layers = [small_layer(low), small_layer(mid), small_layer(top)]
+  for device in small_world() {
+    var expected = Map<Flag, Decision>()
+    for flag in ["a", "b"] {
+      if model_decision(layers, device, flag) is some(decision) { expected[flag] = decision }
+    }
+
+    expect resolve(layers, device).decisions == expected
+  }
+}
