@@ -10,6 +10,9 @@ pub data Rule {
 
   // True sets a flag, and false clears it. The rule has no say on a flag that isn't here.
   flags: Map<Flag, Bool>,
+
+  // Where the rule is in its layer's text, counting from 1. It's none for a rule built in code.
+  line: Int? = none,
 }
 
 // The order of the rules matters, since the later one wins a tie.

@@ -1,0 +1,103 @@
+// Reads a layer from text, which has a rule on each line:
+//
+//     0bda:0100-01ff  +fix_capacity -uas  # A comment.
+
+part of quirks
+
+// The first line of a layer that couldn't be read. Lines count from 1.
+pub data ParseError { layer: Text, line: Int, problem: Problem }
+
+pub type Problem =
+  | bad_device(Text)
+  | bad_devices(Text)
+  | bad_id(Text)
+  | backward_range(Text)
+  | no_flags
+  | bad_flag(Text)
+  | set_and_cleared(Flag)
+
+ParseError is Shown {
+  fn text(self) -> Text { "{@layer} line {@line}: {@problem}" }
+}
+
+Problem is Shown {
+  fn text(self) -> Text {
+    match self {
+      :bad_device(word) => "expected VENDOR:PRODUCT, as in 0bda:0158, but found '{word}'"
+      :bad_devices(word) => "expected VENDORS:PRODUCTS, as in 0bda:0100-01ff, but found '{word}'"
+      :bad_id(word) => "'{word}' isn't a hexadecimal identifier from 0 to ffffffff"
+      :backward_range(word) => "the range '{word}' ends before it starts"
+      :no_flags => "the rule doesn't set or clear any flag"
+      :bad_flag(word) => "expected +flag or -flag, but found '{word}'"
+      :set_and_cleared(flag) => "the rule both sets and clears '{flag}'"
+    }
+  }
+}
+
+// Reads a whole layer, or fails. The name is for messages, so a file's name suits it.
+pub fn Layer.parse(name: Str, text: Str) -> Layer fails ParseError {
+  var rules = List<Rule>()
+
+  // A lone CR ends a line too, or a comment could swallow the rules that follow it.
+  lines = text.trim_prefix("\u{feff}").replace("\r\n", "\n").replace("\r", "\n")
+  for index, written in lines.lines() {
+    (content, _comment) = written.cut('#')
+    words = content.words().list()
+    if words.is_empty() { continue }
+    line = index + 1
+    rule = parse_rule(words, line) catch problem { fail ParseError { layer: name, line, problem } }
+    rules.push(rule)
+  }
+
+  Layer { name, rules }
+}
+
+// Reads a device as lsusb and lspci print it, such as "0bda:0158".
+pub fn Device.parse(text: Str) -> Device fails Problem {
+  (vendor, some(product)) = text.cut(':') else fail :bad_device(text)
+  Device { vendor: parse_id(vendor), product: parse_id(product) }
+}
+
+fn parse_rule(words: [Str], line: Int) -> Rule fails Problem {
+  require not words.is_empty()
+
+  Rule { devices: parse_devices(words[0]), flags: parse_flags(words[1..]), line }
+}
+
+fn parse_devices(word: Str) -> DeviceRange fails Problem {
+  (vendors, some(products)) = word.cut(':') else fail :bad_devices(word)
+  DeviceRange { vendors: parse_range(vendors), products: parse_range(products) }
+}
+
+fn parse_range(word: Str) -> IdRange fails Problem {
+  (first, some(last)) = word.cut('-') else return IdRange.only(parse_id(word))
+  IdRange.between(parse_id(first), parse_id(last)) else fail :backward_range(word)
+}
+
+fn parse_id(word: Str) -> Id fails Problem {
+  digits = word.strip_prefix("0x") else word.strip_prefix("0X") else word
+  number = digits.bytes.parse_digits(16) else fail :bad_id(word)
+  u32.of(number) else fail :bad_id(word)
+}
+
+fn parse_flags(words: [Str]) -> Map<Flag, Bool> fails Problem {
+  if words.is_empty() { fail :no_flags }
+  var flags = Map<Flag, Bool>()
+  for word in words {
+    flag = word.strip_prefix("+") else word.strip_prefix("-") else fail :bad_flag(word)
+    if not is_flag_name(flag) { fail :bad_flag(word) }
+    is_set = word.starts_with("+")
+    if flags.get(flag) == some(not is_set) { fail :set_and_cleared(flag) }
+    flags[flag] = is_set
+  }
+
+  flags
+}
+
+// If a name could be anything, slips such as "+a,+b" and "--a" would load as flags that nobody asks
+// about.
+fn is_flag_name(name: Str) -> Bool {
+  not name.is_empty()
+    and not name.starts_with("-")
+    and name.bytes.all(byte => byte.is_letter() or byte.is_digit() or byte is '_' | '-' | '.')
+}

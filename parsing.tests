@@ -1,0 +1,74 @@
+import ./samples { highest_id, range_of, rule_of }
+
+test "a layer has a rule for each line that isn't blank or a comment" {
+  ending = each("\n", "\r\n", "\r")
+  lines = [
+    "\u{feff}# Card readers",
+    "0bda:0100-01FF  +fix_capacity -uas  # They report one sector too many: +not_a_flag",
+    "  ",
+    "\t0-ffffffff:0x1\t-usb3.no-lpm -usb3.no-lpm",
+  ]
+
+  readers = rule_of((0xbda, 0xbda), (0x100, 0x1ff), [("fix_capacity", true), ("uas", false)])
+  any_vendor = rule_of((0, highest_id), (1, 1), [("usb3.no-lpm", false)])
+  expect Layer.parse("defaults", lines.join(ending)) == Layer {
+    name: "defaults",
+    rules: [Rule { ..readers, line: 2 }, Rule { ..any_vendor, line: 4 }],
+  }
+}
+
+expect Layer.parse("empty", "").rules.is_empty()
+
+fn refusal(line: Str) -> ParseError? {
+  _ = Layer.parse("site", "1:1 +fine\n\n{line}\n2:2 +fine") catch error { return error }
+  none
+}
+
+test "a line that can't be read fails the whole layer, and says why" {
+  cases: List<(Text, Problem)> = [
+    ("0bda +a", :bad_devices("0bda")),
+    ("+a", :bad_devices("+a")),
+    ("0bda: +a", :bad_id("")),
+    ("1:2:3 +a", :bad_id("2:3")),
+    ("1:* +a", :bad_id("*")),
+    ("-1:1 +a", :bad_id("")),
+    ("1:1-2-3 +a", :bad_id("2-3")),
+    ("0x:1 +a", :bad_id("0x")),
+    ("100000000:1 +a", :bad_id("100000000")),
+    ("1:10000000000000001 +a", :bad_id("10000000000000001")),
+    ("1:5-4 +a", :backward_range("5-4")),
+    ("1:1 # +a", :no_flags),
+    ("1:1 a", :bad_flag("a")),
+    ("1:1 + a", :bad_flag("+")),
+    ("1:1 --a", :bad_flag("--a")),
+    ("1:1 +a,+b", :bad_flag("+a,+b")),
+    ("1:1 +delay=50", :bad_flag("+delay=50")),
+    ("1:1 +a\u{a0}b", :bad_flag("+a\u{a0}b")),
+    ("1:1 +a +b -a", :set_and_cleared("a")),
+  ]
+
+  for (line, problem) in cases {
+    expect refusal(line) == ParseError { layer: "site", line: 3, problem }
+  }
+}
+
+test "an error's message names the layer and the line" {
+  error = refusal("1:5-4 +a") else panic("the range is backward")
+  expect "{error}" == "site line 3: the range '5-4' ends before it starts"
+}
+
+expect Device.parse("0BDA:0158") == Device { vendor: 0xbda, product: 0x158 }
+expect Device.parse("0bda") fails :bad_device("0bda")
+expect Device.parse("0bda:1-2") fails :bad_id("1-2")
+
+test "any rules read back as they were written" (rules: [(DeviceRange, Bool)]) {
+  var text = "", expected = List<Rule>()
+  for at, (devices, is_set) in rules {
+    ranges = [devices.vendors, devices.products]
+    text.add(ranges[..].map(ids => "{ids.first.hex(1)}-{ids.last.hex(8)}").join(":"))
+    text.add(if is_set { " +f{at}\n" } else { " -f{at}\n" })
+    expected.push(Rule { devices, flags: Map.of_pairs([("f{at}", is_set)]), line: at + 1 })
+  }
+
+  expect Layer.parse("any", text).rules == expected
+}
