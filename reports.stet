@@ -1,0 +1,50 @@
+// Puts answers and conflicts into words for a maintainer.
+
+part of quirks
+
+// Returns a line for each of a device's flags, in order of name, such as
+// "uas is cleared by site line 3 (0bda:0158)".
+pub fn explain(layers: [Layer], device: Device) -> List<Text> {
+  decisions = resolve(layers, device).decisions
+  decisions.keys().sorted().map(flag => {
+    decision = decisions[flag]
+    layer = layers[decision.layer]
+    verb = if decision.is_set { "set" } else { "cleared" }
+    "{flag} is {verb} by {layer.name} {citation(layer.rules[decision.rule], decision.rule)}"
+  })
+}
+
+// Returns a line for each conflict that `lint` finds, such as
+// "site: line 1 (0bda:0100-01ff) and line 3 (0bda:0158) disagree on uas for 0bda:0158".
+pub fn lint_report(layer: Layer) -> List<Text> {
+  lint(layer).map(conflict => {
+    earlier = citation(layer.rules[conflict.earlier], conflict.earlier)
+    later = citation(layer.rules[conflict.later], conflict.later)
+    flags = conflict.flags.sorted().join(", ")
+    "{layer.name}: {earlier} and {later} disagree on {flags} for {conflict.devices}"
+  })
+}
+
+// Tells a person where to find a rule. One that was built in code is numbered from 1, like a line.
+fn citation(rule: Rule, position: Size) -> Text {
+  place = if rule.line is some(line) { "line {line}" } else { "rule {position + 1}" }
+  "{place} ({rule.devices})"
+}
+
+// Devices and ranges print as they're written in a layer.
+
+Device is Shown {
+  fn text(self) -> Text { "{id_text(@vendor)}:{id_text(@product)}" }
+}
+
+DeviceRange is Shown {
+  fn text(self) -> Text { "{@vendors}:{@products}" }
+}
+
+IdRange is Shown {
+  fn text(self) -> Text {
+    if @first == @last { id_text(@first) } else { "{id_text(@first)}-{id_text(@last)}" }
+  }
+}
+
+fn id_text(id: Id) -> Text { id.hex(4) }
