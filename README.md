@@ -1,2 +1,59 @@
 # quirks
 A Stet package that works out which hardware quirks apply to a device, from layers of rules, and finds the rules in a layer that contradict each other.
+
+Add it to your program with `stet add PATH/TO/THIS/FOLDER local/quirks`, and then:
+
+```stet
+import local/quirks { Device, Layer }
+
+fn main() {
+  defaults = Layer.parse("defaults", "0bda:0100-01ff +fix_capacity +uas")
+  site = Layer.parse("site", "0bda:0000-0158 -uas\n0bda:0158-ffff +uas")
+  layers = [defaults, site]  // The lowest layer comes first.
+  reader = Device { vendor: 0x0bda, product: 0x0158 }
+
+  if quirks.resolve(layers, reader).is_set("fix_capacity") { Console.print("fixing its capacity") }
+  for line in quirks.explain(layers, reader) { Console.print(line) }
+  for line in quirks.lint_report(site) { Console.print(line) }
+}
+```
+```
+fixing its capacity
+fix_capacity is set by defaults line 1 (0bda:0100-01ff)
+uas is cleared by site line 1 (0bda:0000-0158)
+site: line 1 (0bda:0000-0158) and line 2 (0bda:0158-ffff) disagree on uas for 0bda:0158
+```
+
+demo/main.stet is a longer example, with three layers beside it.
+
+| Call | What it does |
+|-|-|
+| `Layer.parse(name, text)` | Loads a layer, or fails with the first bad line and what's wrong with it. You can also build a `Layer` from `Rule`s in code. |
+| `Device.parse("0bda:0158")` | Reads a device as lsusb prints it. |
+| `resolve(layers, device)` | Returns an `Answer`. Ask it `is_set(flag)`, or read its `decisions`, which give each flag's value and the positions of the layer and the rule that decided it. |
+| `explain(layers, device)` | The same, as lines of text. |
+| `lint(layer)` | Returns a `Conflict` for each pair of rules that share a device and disagree on a flag, with those devices and flags. |
+| `lint_report(layer)` | The same, as lines of text. |
+
+The package reads no files itself. `resolve` looks at each rule once, and takes under a millisecond for 100,000 rules. `lint` looks at each pair, and takes about 0.1 s for 10,000 rules and 7 s for 100,000, or longer if most of them overlap.
+
+## Writing a layer
+    0bda:0100-01ff       +fix_capacity -uas   # A range of one vendor's products
+    1b21-1b22:0000-ffff  +long_reset_delay    # Every 16-bit product of two vendors
+
+Each line has vendors, a colon and products, and then the flags to set (`+`) or clear (`-`). Identifiers are hexadecimal, up to ffffffff, and a range includes both ends. A flag's name is made of ASCII letters, digits, `_`, `.` and `-`, and can't start with `-`.
+
+## Which rule decides
+Each flag is decided separately, among the rules that match the device and name that flag. The highest layer wins, then the rule that matches the fewest devices, and then the later rule.
+
+## What's proved
+For any layers, and all identifier ranges:
+- The overlap of two ranges is exactly the devices that are in both.
+- `resolve` answers for exactly the flags that a matching rule names. Each is traced to one rule, which matches the device, gives the flag that value, and outranks every other matching rule that names it.
+- `lint` lists a pair, once, exactly when the two rules share a device and give some flag opposite values. It names just those devices and flags.
+- A new top layer changes nothing for the devices and flags that it isn't about.
+- A general rule never beats an exception that's strictly inside it, in the same layer.
+- In a layer that passes the lint, every rule gets its way unless a higher layer overrides it.
+- No call panics or runs forever, though it can run out of memory.
+
+What `Layer.parse` and `Device.parse` make of a text, and the lines from `explain` and `lint_report`, are only tested. If you write an `IdRange { first, last }` in code, its order is checked at run time, and a backward one panics. `IdRange.between` returns none instead.

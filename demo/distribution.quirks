@@ -1,0 +1,1 @@
+0bda:0150-015f  +no_autosuspend
