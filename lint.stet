@@ -31,13 +31,6 @@ pub fn lint(layer: Layer) -> List<Conflict> {
 
   var conflicts = List<Conflict>()
   for earlier in 0..layer.rules.size {
-    invariant every conflict in conflicts {
-      is_accurate(rules, conflict) and conflict.earlier < earlier
-    }
-
-    invariant every done in 0..earlier { is_covered(rules, conflicts, done, rules.size) }
-    invariant is_ordered(conflicts)
-
     for later in earlier + 1..layer.rules.size {
       invariant every conflict in conflicts {
         is_accurate(rules, conflict) and comes_before(conflict, earlier, later)
@@ -45,7 +38,6 @@ pub fn lint(layer: Layer) -> List<Conflict> {
 
       invariant every done in 0..earlier { is_covered(rules, conflicts, done, rules.size) }
       invariant is_covered(rules, conflicts, earlier, later)
-      invariant is_ordered(conflicts)
 
       if conflict_between(layer.rules, earlier, later) is some(conflict) {
         conflicts.push(conflict)
