@@ -19,43 +19,63 @@ test "a layer has a rule for each line that isn't blank or a comment" {
 
 expect Layer.parse("empty", "").rules.is_empty()
 
-fn refusal(line: Str) -> ParseError? {
-  _ = Layer.parse("site", "1:1 +fine\n\n{line}\n2:2 +fine") catch error { return error }
+fn refusal(text: Str) -> ParseError? {
+  _ = Layer.parse("site", text) catch error { return error }
   none
 }
 
-test "a line that can't be read fails the whole layer, and says why" {
-  cases: List<(Text, Problem)> = [
-    ("0bda +a", :bad_devices("0bda")),
-    ("+a", :bad_devices("+a")),
-    ("0bda: +a", :bad_id("")),
-    ("1:2:3 +a", :bad_id("2:3")),
-    ("1:* +a", :bad_id("*")),
-    ("-1:1 +a", :bad_id("")),
-    ("1:1-2-3 +a", :bad_id("2-3")),
-    ("0x:1 +a", :bad_id("0x")),
-    ("100000000:1 +a", :bad_id("100000000")),
-    ("1:10000000000000001 +a", :bad_id("10000000000000001")),
-    ("1:5-4 +a", :backward_range("5-4")),
-    ("1:1 # +a", :no_flags),
-    ("1:1 a", :bad_flag("a")),
-    ("1:1 + a", :bad_flag("+")),
-    ("1:1 --a", :bad_flag("--a")),
-    ("1:1 +a,+b", :bad_flag("+a,+b")),
-    ("1:1 +delay=50", :bad_flag("+delay=50")),
-    ("1:1 +a\u{a0}b", :bad_flag("+a\u{a0}b")),
-    ("1:1 +a +b -a", :set_and_cleared("a")),
-  ]
+const bad_lines: List<(Text, Problem)> = [
+  ("0bda +a", :bad_devices("0bda")),
+  ("+a", :bad_devices("+a")),
+  ("0bda: +a", :bad_id("")),
+  ("1:2:3 +a", :bad_id("2:3")),
+  ("1:* +a", :bad_id("*")),
+  ("-1:1 +a", :bad_id("")),
+  ("1:1-2-3 +a", :bad_id("2-3")),
+  ("0x:1 +a", :bad_id("0x")),
+  ("100000000:1 +a", :bad_id("100000000")),
+  ("1:10000000000000001 +a", :bad_id("10000000000000001")),
+  ("1:5-4 +a", :backward_range("5-4")),
+  ("1:1 # +a", :no_flags),
+  ("1:1 a", :bad_flag("a")),
+  ("1:1 + a", :bad_flag("+")),
+  ("1:1 --a", :bad_flag("--a")),
+  ("1:1 +a,+b", :bad_flag("+a,+b")),
+  ("1:1 +delay=50", :bad_flag("+delay=50")),
+  ("1:1 +a\u{a0}b", :bad_flag("+a\u{a0}b")),
+  ("1:1 +a +b -a", :set_and_cleared("a")),
+]
 
-  for (line, problem) in cases {
-    expect refusal(line) == ParseError { layer: "site", line: 3, problem }
+test "a line that can't be read fails the whole layer, wherever it is, and says why" {
+  (before, line) = each(("", 1), ("\u{feff}", 1), ("# Readers\n", 2), ("1:1 +fine\n\n", 3))
+  after = each("", "\n", "\n2:2 +fine", "\n# The end\n")
+  ending = each("\n", "\r\n", "\r")
+  for (bad, problem) in bad_lines {
+    text = "{before}{bad}{after}".replace("\n", ending)
+    expect refusal(text) == ParseError { layer: "site", line, problem }
   }
 }
 
-test "an error's message names the layer and the line" {
-  error = refusal("1:5-4 +a") else panic("the range is backward")
-  expect "{error}" == "site line 3: the range '5-4' ends before it starts"
+test "the first of several bad lines is the one that's reported" {
+  expect refusal("1:1 +a\n1:1\n1:1 b") == ParseError { layer: "site", line: 2, problem: :no_flags }
 }
+
+test "an error's message names the layer, the line and what's wrong" {
+  (line, message) = each(
+    ("0bda +a", "expected VENDORS:PRODUCTS, as in 0bda:0100-01ff, but found '0bda'"),
+    ("1:G +a", "'G' isn't a hexadecimal identifier from 0 to ffffffff"),
+    ("1:5-4 +a", "the range '5-4' ends before it starts"),
+    ("1:1", "the rule doesn't set or clear any flag"),
+    ("1:1 UAS", "expected +flag or -flag, but found 'UAS'"),
+    ("1:1 -UAS +UAS", "the rule both sets and clears 'UAS'"),
+  )
+
+  error = refusal("1:1 +fine\n\n{line}\n2:2 +fine") else panic("the line is bad")
+  expect "{error}" == "site line 3: {message}"
+}
+
+expect "{Problem.bad_device("0bda")}"
+  == "expected VENDOR:PRODUCT, as in 0bda:0158, but found '0bda'"
 
 expect Device.parse("0BDA:0158") == Device { vendor: 0xbda, product: 0x158 }
 expect Device.parse("0bda") fails :bad_device("0bda")
