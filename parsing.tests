@@ -92,3 +92,37 @@ test "any rules read back as they were written" (rules: [(DeviceRange, Bool)]) {
 
   expect Layer.parse("any", text).rules == expected
 }
+
+test "names that differ only in case are different flags" {
+  layer = Layer.parse("site", "1:1 +UAS -Uas\n1:1 -uas")
+  expect layer.rules[0].flags == Map.of_pairs([("UAS", true), ("Uas", false)])
+  answer = resolve([layer], Device { vendor: 1, product: 1 })
+  expect answer.is_set("UAS") and not answer.is_set("uas") and answer.decisions.size == 3
+  expect lint(layer).is_empty()
+}
+
+const name_characters = "abcdefghijklmnopqrstuvwxyzABCDEFGHIJKLMNOPQRSTUVWXYZ0123456789_.-"
+
+test "a name keeps each character that it may have, and any other is refused" {
+  for code in 0..256 {
+    character = "{Char(u8(code))}"
+    if " \t\n\r\u{c}#".contains(character) { continue }  // These end a word.
+    for name in ["{character}", "{character}x", "x{character}", "x{character}x"] {
+      if name_characters.contains(character) and not name.starts_with("-") {
+        expect Layer.parse("site", "1:1 +{name}").rules[0].flags == Map.of_pairs([(name, true)])
+      } else {
+        expect refusal("1:1 +{name}")?.problem == :bad_flag("+{name}")
+      }
+    }
+  }
+}
+
+test "an identifier is hexadecimal, with or without 0x" {
+  (word, id) = each(("10", 16), ("0x10", 16), ("0X1f", 31), ("00000000000000000000aB", 171))
+  expect Device.parse("{word}:{word}") == Device { vendor: u32(id), product: u32(id) }
+}
+
+test "an identifier has no sign, separator or second 0x" {
+  word = each("+1", "1_0", "0x0x1", "0x0X1", "x1", "1h", " 1")
+  expect Device.parse("1:{word}") fails :bad_id(_)
+}
