@@ -1,4 +1,4 @@
-import ./samples { layer_of, rule_of }
+import ./samples { SmallRule, layer_of, rule_of, small_layer, small_world }
 
 test "an explanation cites the deciding rule of each flag, in order of name" {
   defaults = Layer.parse("defaults", "# Readers\nbda:100-1ff +uas +fix_capacity")
@@ -23,6 +23,58 @@ test "the lint's report has a line for each pair" {
     "site: line 1 (0001:0000-000f) and line 3 (0001-0002:0008-001f) disagree on a, b for 0001:0008-000f",
     "site: line 3 (0001-0002:0008-001f) and line 4 (0002:001f) disagree on b for 0002:001f",
   ]
+}
+
+test "both reports keep the case of names, and put capitals first" {
+  layer = Layer.parse("Site", "1:1 +b +UAS +uas\n1:1 -uas -b -UAS")
+  expect explain([layer], Device.parse("1:1")) == [
+    "UAS is cleared by Site line 2 (0001:0001)",
+    "b is cleared by Site line 2 (0001:0001)",
+    "uas is cleared by Site line 2 (0001:0001)",
+  ]
+
+  expect lint_report(layer)
+    == ["Site: line 1 (0001:0001) and line 2 (0001:0001) disagree on UAS, b, uas for 0001:0001"]
+}
+
+test "an explanation has every flag, however many there are" {
+  flags = List.filled_by(300, n => "f{n.zero_pad(3)}")
+  layer = Layer.parse("site", flags.reversed().map(flag => "1:1 +{flag}").join("\n"))
+  expect explain([layer], Device.parse("1:1"))
+    == List.filled_by(300, n => "{flags[n]} is set by site line {300 - n} (0001:0001)")
+}
+
+test "a conflict's line has every flag in dispute, however many there are" {
+  flags = List.filled_by(300, n => "f{n.zero_pad(3)}")
+  layer = Layer.parse("site", "1:1 +{flags.reversed().join(" +")}\n1:1 -{flags.join(" -")}")
+  pair = "site: line 1 (0001:0001) and line 2 (0001:0001)"
+  expect lint_report(layer) == ["{pair} disagree on {flags.join(", ")} for 0001:0001"]
+}
+
+test "an explanation says all that `resolve` does" (low: [SmallRule], top: [SmallRule]) {
+  layers = [Layer { ..small_layer(low), name: "low" }, Layer { ..small_layer(top), name: "top" }]
+  for device in small_world() {
+    var expected = List<Text>()
+    for flag in ["a", "b"] {
+      decision = resolve(layers, device).decisions.get(flag) else continue
+      verb = if decision.is_set { "set" } else { "cleared" }
+      layer = layers[decision.layer]
+      rule = "rule {decision.rule + 1} ({layer.rules[decision.rule].devices})"
+      expected.push("{flag} is {verb} by {layer.name} {rule}")
+    }
+
+    expect explain(layers, device) == expected
+  }
+}
+
+test "the lint's report says all that `lint` does" (rules: [SmallRule]) {
+  layer = small_layer(rules)
+  expect lint_report(layer) == lint(layer).map(conflict => {
+    earlier = "rule {conflict.earlier + 1} ({layer.rules[conflict.earlier].devices})"
+    later = "rule {conflict.later + 1} ({layer.rules[conflict.later].devices})"
+    flags = if conflict.flags.size == 2 { "a, b" } else { conflict.flags[0] }
+    "sample: {earlier} and {later} disagree on {flags} for {conflict.devices}"
+  })
 }
 
 test "a device or a range reads back as it's printed" (device: Device, devices: DeviceRange) {

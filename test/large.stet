@@ -29,4 +29,14 @@ fn main() {
   if pairs != List.filled_by(device_count, rule => (rule, device_count)) {
     panic("each device's rule should conflict with the wide one, and with no other")
   }
+
+  wide = "line {device_count + 1} (0000-ffffffff:0000-ffffffff)"
+  report = List.filled_by(device_count, rule => {
+    device = "{(rule / product_count).hex(4)}:{(rule % product_count).hex(4)}"
+    "large: line {rule + 1} ({device}) and {wide} disagree on uas for {device}"
+  })
+
+  if quirks.lint_report(layers[0]) != report {
+    panic("the report should have a line for each pair")
+  }
 }
