@@ -54,6 +54,9 @@ pub fn Layer.parse(name: Str, text: Str) -> Layer fails ParseError {
 
 // Reads a device as lsusb and lspci print it, such as "0bda:0158".
 pub fn Device.parse(text: Str) -> Device fails Problem {
+  claim succeeds == is_device(text)
+  claim if succeeds { spells_device(text, result) }
+
   (vendor, some(product)) = text.cut(':') else fail :bad_device(text)
   Device { vendor: parse_id(vendor), product: parse_id(product) }
 }
@@ -65,16 +68,25 @@ fn parse_rule(words: [Str], line: Int) -> Rule fails Problem {
 }
 
 fn parse_devices(word: Str) -> DeviceRange fails Problem {
+  claim succeeds == is_devices(word)
+  claim if succeeds { spells_devices(word, result) }
+
   (vendors, some(products)) = word.cut(':') else fail :bad_devices(word)
   DeviceRange { vendors: parse_range(vendors), products: parse_range(products) }
 }
 
 fn parse_range(word: Str) -> IdRange fails Problem {
+  claim succeeds == (ends_in(word) is not none)
+  claim if succeeds { spells_range(word, result) }
+
   (first, some(last)) = word.cut('-') else return IdRange.only(parse_id(word))
   IdRange.between(parse_id(first), parse_id(last)) else fail :backward_range(word)
 }
 
 fn parse_id(word: Str) -> Id fails Problem {
+  claim succeeds == (id_in(word) is not none)
+  claim if succeeds { id_in(word) == some(Int(result)) }
+
   digits = word.strip_prefix("0x") else word.strip_prefix("0X") else word
   number = digits.bytes.parse_digits(16) else fail :bad_id(word)
   u32.of(number) else fail :bad_id(word)
