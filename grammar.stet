@@ -46,3 +46,34 @@ pub spec fn spells_devices(word: [u8], devices: DeviceRange) -> Bool {
     and spells_range(word[..colon], devices.vendors)
     and spells_range(word[colon + 1..], devices.products)
 }
+
+// A sign and a name, such as "+uas".
+pub spec fn is_flag(word: [u8]) -> Bool {
+  word.size >= 2
+    and word[0] is '+' | '-'
+    and word[1] != '-'
+    and every byte in word[1..] { byte is 'a'..='z' | 'A'..='Z' | '0'..='9' | '_' | '.' | '-' }
+}
+
+// One or more flags, with no name both set and cleared.
+pub spec fn are_flags(words: [[u8]]) -> Bool {
+  words.size > 0 and (every word in words { is_flag(word) }) and every a in words {
+    every b in words { a[1..] != b[1..] or a[0] == b[0] }
+  }
+}
+
+// Whether the words set and clear exactly these flags, with each name the same byte for byte.
+pub spec fn spell_flags(words: [[u8]], flags: Map<Flag, Bool>) -> Bool {
+  every flag: Flag {
+    (flags.get(flag) == some(true)) == words.has("+" + flag)
+      and (flags.get(flag) == some(false)) == words.has("-" + flag)
+  }
+}
+
+pub spec fn is_rule(words: [[u8]]) -> Bool {
+  words.size > 0 and is_devices(words[0]) and are_flags(words[1..])
+}
+
+pub spec fn spell_rule(words: [[u8]], rule: Rule) -> Bool {
+  words.size > 0 and spells_devices(words[0], rule.devices) and spell_flags(words[1..], rule.flags)
+}

@@ -64,6 +64,9 @@ pub fn Device.parse(text: Str) -> Device fails Problem {
 fn parse_rule(words: [Str], line: Int) -> Rule fails Problem {
   require not words.is_empty()
 
+  claim succeeds == is_rule(words)
+  claim if succeeds { spell_rule(words, result) and result.line == line }
+
   Rule { devices: parse_devices(words[0]), flags: parse_flags(words[1..]), line }
 }
 
@@ -93,9 +96,15 @@ fn parse_id(word: Str) -> Id fails Problem {
 }
 
 fn parse_flags(words: [Str]) -> Map<Flag, Bool> fails Problem {
+  claim succeeds == are_flags(words)
+  claim if succeeds { spell_flags(words, result) }
+
   if words.is_empty() { fail :no_flags }
   var flags = Map<Flag, Bool>()
-  for word in words {
+  for at, word in words {
+    invariant at == 0 or are_flags(words[..at])
+    invariant spell_flags(words[..at], flags)
+
     flag = word.strip_prefix("+") else word.strip_prefix("-") else fail :bad_flag(word)
     if not is_flag_name(flag) { fail :bad_flag(word) }
     is_set = word.starts_with("+")
