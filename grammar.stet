@@ -77,3 +77,54 @@ pub spec fn is_rule(words: [[u8]]) -> Bool {
 pub spec fn spell_rule(words: [[u8]], rule: Rule) -> Bool {
   words.size > 0 and spells_devices(words[0], rule.devices) and spell_flags(words[1..], rule.flags)
 }
+
+// A layer's lines. A byte order mark is dropped, even if a tool has added a second.
+pub spec fn lines_in(text: [u8]) -> [[u8]] { split_lines(unmarked(unmarked(text))) }
+
+pub spec fn unmarked(text: [u8]) -> [u8] { text.strip_prefix("\u{feff}") else text }
+
+// A line ends in LF, CR LF or CR, and the last one needs no ending.
+pub spec fn split_lines(text: [u8]) -> [[u8]] {
+  decreases text.size
+
+  if text.size == 0 { return [] }
+  end = text.find_where(byte => byte is '\n' | '\r') else return [text]
+  next = if text[end..].starts_with("\r\n") { end + 2 } else { end + 1 }
+  [text[..end]] + split_lines(text[next..])
+}
+
+// The words that come before any comment.
+pub spec fn words_in(line: [u8]) -> [[u8]] { line[..line.find('#') else line.size].word_list() }
+
+pub spec fn is_blank(line: [u8]) -> Bool { words_in(line).size == 0 }
+
+pub spec fn is_readable(line: [u8]) -> Bool { is_blank(line) or is_rule(words_in(line)) }
+
+// The line counts from 1.
+pub spec fn is_first_unreadable(lines: [[u8]], line: Int) -> Bool {
+  1 <= line <= lines.size
+    and not is_readable(lines[line - 1])
+    and every at in 0..line - 1 { is_readable(lines[at]) }
+}
+
+// Whether each of the lines up to the end given is blank, or is cited by one of the rules.
+pub spec fn has_each_line(lines: [[u8]], rules: [Rule], end: Int) -> Bool {
+  every at in 0..end {
+    is_blank(lines[at]) or any rule in rules { rule.line == some(at + 1) }
+  }
+}
+
+// Whether a rule is just what's written on the line that it cites.
+pub spec fn is_as_written(lines: [[u8]], rule: Rule) -> Bool {
+  rule.line is some(line)
+    and 1 <= line <= lines.size
+    and spell_rule(words_in(lines[line - 1]), rule)
+}
+
+pub spec fn is_in_line_order(rules: [Rule]) -> Bool {
+  every i in 0..rules.size {
+    every j in 0..i {
+      rules[j].line is some(earlier) and rules[i].line is some(later) and earlier < later
+    }
+  }
+}

@@ -36,11 +36,36 @@ Problem is Shown {
 
 // Reads a whole layer, or fails. The name is for messages, so a file's name suits it.
 pub fn Layer.parse(name: Str, text: Str) -> Layer fails ParseError {
+  spec lines = lines_in(text)
+
+  // A bad line is never skipped, and a good layer is never refused.
+  claim succeeds == every line in lines { is_readable(line) }
+  claim if fails error {
+    error.layer == name and is_first_unreadable(lines, error.line)
+  }
+
+  // No rule is lost, changed or made up, and none is moved or repeated.
+  claim if succeeds {
+    result.name == name and has_each_line(lines, result.rules, lines.size)
+  }
+
+  claim if succeeds {
+    every rule in result.rules { is_as_written(lines, rule) }
+  }
+
+  claim if succeeds { is_in_line_order(result.rules) }
+
   var rules = List<Rule>()
 
   // A lone CR ends a line too, or a comment could swallow the rules that follow it.
-  lines = text.trim_prefix("\u{feff}").replace("\r\n", "\n").replace("\r", "\n")
-  for index, written in lines.lines() {
+  with_lf_endings = text.trim_prefix("\u{feff}").replace("\r\n", "\n").replace("\r", "\n")
+  proof lines_are_kept(text.trim_prefix("\u{feff}"), with_lf_endings)
+  prove with_lf_endings.lines() == lines
+  for index, written in with_lf_endings.lines() {
+    invariant every at in 0..index { is_readable(lines[at]) }
+    invariant has_each_line(lines, rules, index) and is_in_line_order(rules)
+    invariant every rule in rules { is_as_written(lines, rule) and (rule.line else 0) <= index }
+
     (content, _comment) = written.cut('#')
     words = content.words().list()
     if words.is_empty() { continue }

@@ -7,4 +7,4 @@ must be proved
 must not panic
 must terminate
 
-part devices, layers, precedence, lint, grammar, parsing, reports
+part devices, layers, precedence, lint, grammar, parsing, reports, proofs/line_endings
