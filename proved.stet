@@ -1,6 +1,8 @@
 // What a maintainer must never be surprised by. These laws say nothing of how rules are ranked or
 // ranges are counted, so that they'd catch a mistake that the code and its claims had in common.
-import ./quirks { Device, DeviceRange, Flag, Layer, Rule, breadth, covers, lint, resolve }
+import ./quirks {
+  Device, DeviceRange, Flag, Layer, Rule, breadth, covers, lint, lint_report, resolve,
+}
 
 spec fn has_a_say(rule: Rule, device: Device, flag: Flag) -> Bool {
   covers(rule.devices, device) and rule.flags.has(flag)
@@ -13,6 +15,19 @@ pub proof fn no_flag_appears_unasked(layers: [Layer], device: Device, flag: Flag
       any rule in layer.rules { has_a_say(rule, device, flag) and rule.flags[flag] }
     }
   }
+}
+
+// An override is never beaten by a lower layer, however narrow the rule there is.
+pub proof fn an_override_is_never_beaten_from_below(
+  layers: [Layer],
+  layer: Size,
+  device: Device,
+  flag: Flag,
+) {
+  require layer < layers.size
+  require any rule in layers[layer].rules { has_a_say(rule, device, flag) }
+
+  claim resolve(layers, device).decisions.get(flag) is some(decision) and decision.layer >= layer
 }
 
 // Adding a layer on top changes nothing for the devices and flags that it isn't about.
@@ -38,6 +53,22 @@ pub proof fn a_clean_layer_means_what_it_says(
   claim if lint(layers[layer]).is_empty() {
     resolve(layers, device).decisions.get(flag) is some(decision)
       and (decision.layer > layer or decision.is_set == layers[layer].rules[rule].flags[flag])
+  }
+}
+
+// A maintainer who sees an empty report isn't shipping two rules that contradict each other.
+pub proof fn an_empty_report_hides_nothing(
+  layer: Layer,
+  one: Size,
+  other: Size,
+  device: Device,
+  flag: Flag,
+) {
+  require one < layer.rules.size and has_a_say(layer.rules[one], device, flag)
+  require other < layer.rules.size and has_a_say(layer.rules[other], device, flag)
+
+  claim if lint_report(layer).is_empty() {
+    layer.rules[one].flags[flag] == layer.rules[other].flags[flag]
   }
 }
 
