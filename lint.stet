@@ -11,7 +11,7 @@ pub data Conflict {
   // The devices that both rules match.
   devices: DeviceRange,
 
-  // The flags that one rule sets and the other clears.
+  // The flags that one rule sets and the other clears, each listed once.
   flags: List<Flag>,
 }
 
@@ -64,6 +64,7 @@ fn conflict_between(rules: [Rule], earlier: Size, later: Size) -> Conflict? {
 
 fn opposed_flags(a: Rule, b: Rule) -> List<Flag> {
   claim every flag: Flag { result.has(flag) == disagree_on(a, b, flag) }
+  claim result.all_distinct(flag => flag)
 
   var flags = List<Flag>()
   for flag, is_set in a.flags {
@@ -90,6 +91,7 @@ pub spec fn is_accurate(rules: [Rule], conflict: Conflict) -> Bool {
   b = rules[conflict.later]
   clash(a, b)
     and (every flag: Flag { conflict.flags.has(flag) == disagree_on(a, b, flag) })
+    and conflict.flags.all_distinct(flag => flag)
     and every device: Device {
       covers(conflict.devices, device) == (covers(a.devices, device) and covers(b.devices, device))
     }
