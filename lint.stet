@@ -37,6 +37,8 @@ pub fn lint(layer: Layer) -> List<Conflict> {
       }
 
       invariant every done in 0..earlier { is_covered(rules, conflicts, done, rules.size) }
+
+      // The current rule's clashes are listed too, as far as this loop has got.
       invariant is_covered(rules, conflicts, earlier, later)
 
       if conflict_between(layer.rules, earlier, later) is some(conflict) {

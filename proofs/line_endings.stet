@@ -4,23 +4,17 @@ part of quirks
 
 spec fn with_lf(text: [u8]) -> [u8] { text.replace("\r\n", "\n").replace("\r", "\n") }
 
-// `Str.lines` drops a byte order mark.
+// `Str.lines` also drops a byte order mark.
 proof fn lines_are_kept(text: Str, changed: Str) {
   require changed.bytes == with_lf(text)
 
   claim changed.lines() == split_lines(unmarked(text))
 
   lf_keeps_lines(text)
-  lf_keeps_lines(unmarked(text))
-  first_line_has_mark(text)
   if text.bytes.starts_with("\u{feff}") { mark_joins_first_line(text) }
 }
 
-proof fn first_line_has_mark(text: [u8]) {
-  claim text.starts_with("\u{feff}")
-    == (text.size > 0 and split_lines(text)[0].starts_with("\u{feff}"))
-}
-
+// Dropping the mark from the text is the same as dropping it from the first line.
 proof fn mark_joins_first_line(text: [u8]) {
   require text.starts_with("\u{feff}")
 
@@ -28,18 +22,9 @@ proof fn mark_joins_first_line(text: [u8]) {
   claim if text.size > 3 {
     split_lines(text[3..]) == [split_lines(text)[0][3..]] + split_lines(text)[1..]
   }
-
-  if text.find_where(byte => byte is '\n' | '\r') is some(end) {
-    prove end >= 3
-    prove text[3..].find_where(byte => byte is '\n' | '\r') == some(end - 3)
-    next = if text[end..].starts_with("\r\n") { end + 2 } else { end + 1 }
-    lf_first_line(text, end, next)
-  } else {
-    prove text[3..].find_where(byte => byte is '\n' | '\r') is none
-    prove with_lf(text) == text
-  }
 }
 
+// This is an induction on the lines, which takes off the first.
 proof fn lf_keeps_lines(text: [u8]) {
   decreases text.size
 
@@ -52,6 +37,7 @@ proof fn lf_keeps_lines(text: [u8]) {
   }
 }
 
+// The first line's ending, which runs from `end` to `next`, becomes exactly one LF.
 proof fn lf_first_line(text: [u8], end: Int, next: Int) {
   require text.find_where(byte => byte is '\n' | '\r') == some(end)
   require next == if text[end..].starts_with("\r\n") { end + 2 } else { end + 1 }
@@ -64,9 +50,6 @@ proof fn lf_first_line(text: [u8], end: Int, next: Int) {
   ending = if next == end + 1 { text[end] } else { '\n' }
   half = text.replace("\r\n", "\n")
   prove half == text[..end] + [ending] + rest
-  replace_skips(half, end, "\r")
-  if ending == '\n' { replace_skips(half, end + 1, "\r") }
-  prove half[end + 1..] == rest
 }
 
 // Replacing leaves alone all that comes before the first match.
