@@ -12,13 +12,16 @@
 4. Every flag that a matching rule names is in the answer, traced to the one rule that decided it.
 5. The lint lists a pair, once, exactly when the two rules share a device and give some flag opposite values.
 6. A layer loads whole or not at all. A line that can't be read is never skipped.
+7. A loaded rule has exactly the ranges and flags that are written on its line.
+8. `explain` leaves out no flag that `resolve` decided, and `lint_report` leaves out no conflict that `lint` found.
 
 ## Other rules
 - The lint also lists a deliberate narrow exception to a wide rule, as SPEC.md's wording requires. There's no way to silence a pair.
 - Conflicts come in order of their earlier rule, and then of their later one.
+- An explanation's lines, and the flags in a conflict's line, are in byte order of name, so capitals come first.
 - A flag that no matching rule names has no decision, and counts as not set.
 - Flag names are case-sensitive, and there's no list of known flags, so a misspelled name is a new flag.
 - A line is refused if it has no flags, or both sets and clears one. Repeating a flag with the same sign is allowed.
 - There's no `*` for "any identifier", since how narrow it is would depend on the bus. Write `0000-ffff`.
-- An identifier may start with `0x`. Lines may end in LF, CR LF or CR, and a leading byte order mark is ignored.
+- An identifier may start with `0x`. Lines may end in LF, CR LF or CR, and a leading byte order mark is ignored, even if it's doubled.
 - A report cites a rule by its line, or by its number, from 1, if it was built in code.

@@ -50,10 +50,23 @@ Each flag is decided separately, among the rules that match the device and name 
 For any layers, and all identifier ranges:
 - The overlap of two ranges is exactly the devices that are in both.
 - `resolve` answers for exactly the flags that a matching rule names. Each is traced to one rule, which matches the device, gives the flag that value, and outranks every other matching rule that names it.
-- `lint` lists a pair, once, exactly when the two rules share a device and give some flag opposite values. It names just those devices and flags.
+- `lint` lists a pair, once, exactly when the two rules share a device and give some flag opposite values. It names just those devices and flags, each flag once.
+- `explain` has one line for each flag in `resolve`'s answer, in order of name, which gives its value and cites the deciding layer and rule. `lint_report` has one line for each of `lint`'s conflicts, in order, which cites both rules and names every flag in dispute. Neither has any other lines.
+- An override is never beaten by a lower layer.
 - A new top layer changes nothing for the devices and flags that it isn't about.
 - A general rule never beats an exception that's strictly inside it, in the same layer.
 - In a layer that passes the lint, every rule gets its way unless a higher layer overrides it.
-- No call panics or runs forever, though it can run out of memory.
+- If `lint_report` is empty, no two rules in the layer disagree about any device.
 
-What `Layer.parse` and `Device.parse` make of a text, and the lines from `explain` and `lint_report`, are only tested. If you write an `IdRange { first, last }` in code, its order is checked at run time, and a backward one panics. `IdRange.between` returns none instead.
+For any text:
+- `Layer.parse` succeeds exactly when every line is blank, a comment or a well-formed rule, as grammar.stet defines them. Otherwise its error names the layer and the first bad line.
+- A loaded layer has one rule for each line that holds one, in order, and no others. Each has its line's number, and exactly the ranges and flags written there, with each name's case kept.
+- `Device.parse` succeeds exactly when it's given two identifiers with a colon between them, and returns those.
+
+No call panics or runs forever, though it can run out of memory.
+
+These are only tested:
+- What an error says is wrong with a bad line or device, and the wording of its message.
+- How a device or a range is printed. The reports are proved to print the right ranges, but not that the digits are right.
+
+If you write an `IdRange { first, last }` in code, its order is checked at run time, and a backward one panics. `IdRange.between` returns none instead.
