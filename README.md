@@ -67,6 +67,6 @@ No call panics or runs forever, though it can run out of memory.
 
 These are only tested:
 - What an error says is wrong with a bad line or device, and the wording of its message.
-- How a device or a range is printed. The reports are proved to print the right ranges, but not that the digits are right.
+- How a device or a range is printed. The reports' proofs cover which ranges each line cites, and stop short of how those are written out.
 
 If you write an `IdRange { first, last }` in code, its order is checked at run time, and a backward one panics. `IdRange.between` returns none instead.
