@@ -1,5 +1,9 @@
 // What a maintainer must never be surprised by. These laws say nothing of how rules are ranked or
 // ranges are counted, so that they'd catch a mistake that the code and its claims had in common.
+
+// The line in quirks.stet doesn't reach this file, which that one doesn't import.
+must be proved
+
 import ./quirks {
   Device, DeviceRange, Flag, Layer, Rule, breadth, covers, lint, lint_report, resolve,
 }
