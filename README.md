@@ -52,6 +52,7 @@ For any layers, and all identifier ranges:
 - `resolve` answers for exactly the flags that a matching rule names. Each is traced to one rule, which matches the device, gives the flag that value, and outranks every other matching rule that names it.
 - `lint` lists a pair, once, exactly when the two rules share a device and give some flag opposite values. It names just those devices and flags, each flag once.
 - `explain` has one line for each flag in `resolve`'s answer, in order of name, which gives its value and cites the deciding layer and rule. `lint_report` has one line for each of `lint`'s conflicts, in order, which cites both rules and names every flag in dispute. Neither has any other lines.
+- A device or a range is printed, in a report or by itself, as text that means exactly that device or range in a layer.
 - An override is never beaten by a lower layer.
 - A new top layer changes nothing for the devices and flags that it isn't about.
 - A general rule never beats an exception that's strictly inside it, in the same layer.
@@ -67,6 +68,6 @@ No call panics or runs forever, though it can run out of memory.
 
 These are only tested:
 - What an error says is wrong with a bad line or device, and the wording of its message.
-- How a device or a range is printed. The reports' proofs cover which ranges each line cites, and stop short of how those are written out.
+- Which spelling of a device or a range is printed: at least four digits, in lower case, and one identifier for a range of one.
 
 If you write an `IdRange { first, last }` in code, its order is checked at run time, and a backward one panics. `IdRange.between` returns none instead.

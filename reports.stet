@@ -43,23 +43,38 @@ fn citation(rule: Rule, position: Size) -> Text {
   "{place} ({rule.devices})"
 }
 
-// Devices and ranges print as they're written in a layer.
+// Devices and ranges print as they're written in a layer, so a report never misquotes one.
 
 Device is Shown {
-  fn text(self) -> Text { "{id_text(@vendor)}:{id_text(@product)}" }
+  fn text(self) -> Text {
+    claim spells_device(result, self)
+
+    "{id_text(@vendor)}:{id_text(@product)}"
+  }
 }
 
 DeviceRange is Shown {
-  fn text(self) -> Text { "{@vendors}:{@products}" }
+  fn text(self) -> Text {
+    claim spells_devices(result, self)
+
+    "{@vendors}:{@products}"
+  }
 }
 
 IdRange is Shown {
   fn text(self) -> Text {
+    claim spells_range(result, self)
+
     if @first == @last { id_text(@first) } else { "{id_text(@first)}-{id_text(@last)}" }
   }
 }
 
-fn id_text(id: Id) -> Text { id.hex(4) }
+fn id_text(id: Id) -> Text {
+  claim id_in(result) == some(Int(id))
+  claim every digit in result.bytes { digit_of(digit) < 16 }
+
+  id.hex(4)
+}
 
 // Claims are written in terms of these definitions, which the code never calls.
 

@@ -81,3 +81,16 @@ test "a device or a range reads back as it's printed" (device: Device, devices: 
   expect Device.parse("{device}") == device
   expect Layer.parse("any", "{devices} +a").rules[0].devices == devices
 }
+
+test "an identifier prints as at least four lower-case digits, and a range of one as just that" {
+  (id, text) = each(
+    (0, "0000"),
+    (0xabc, "0abc"),
+    (0xffff, "ffff"),
+    (0x1_0000, "10000"),
+    (0xffff_ffff, "ffffffff"),
+  )
+
+  expect "{Device { vendor: u32(id), product: u32(id) }}" == "{text}:{text}"
+  expect "{IdRange.only(u32(id))}" == text
+}
