@@ -22,6 +22,7 @@
 - A flag that no matching rule names has no decision, and counts as not set.
 - Flag names are case-sensitive, and there's no list of known flags, so a misspelled name is a new flag.
 - A line is refused if it has no flags, or both sets and clears one. Repeating a flag with the same sign is allowed.
+- If a line has several faults, the error is about the leftmost.
 - There's no `*` for "any identifier", since how narrow it is would depend on the bus. Write `0000-ffff`.
 - An identifier may start with `0x`. Lines may end in LF, CR LF or CR, and a leading byte order mark is ignored, even if it's doubled.
 - A report cites a rule by its line, or by its number, from 1, if it was built in code.

@@ -63,11 +63,12 @@ For any text:
 - `Layer.parse` succeeds exactly when every line is blank, a comment or a well-formed rule, as grammar.stet defines them. Otherwise its error names the layer and the first bad line.
 - A loaded layer has one rule for each line that holds one, in order, and no others. Each has its line's number, and exactly the ranges and flags written there, with each name's case kept.
 - `Device.parse` succeeds exactly when it's given two identifiers with a colon between them, and returns those.
+- An error's `Problem` is true of the bad line or device, and holds the very part that's at fault, as faults.stet defines it.
 
 No call panics or runs forever, though it can run out of memory.
 
 These are only tested:
-- What an error says is wrong with a bad line or device, and the wording of its message.
+- Which problem is reported when a line has several, and the wording of an error's message.
 - Which spelling of a device or a range is printed: at least four digits, in lower case, and one identifier for a range of one.
 
 If you write an `IdRange { first, last }` in code, its order is checked at run time, and a backward one panics. `IdRange.between` returns none instead.

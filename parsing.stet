@@ -41,7 +41,9 @@ pub fn Layer.parse(name: Str, text: Str) -> Layer fails ParseError {
   // A bad line is never skipped, and a good layer is never refused.
   claim succeeds == every line in lines { is_readable(line) }
   claim if fails error {
-    error.layer == name and is_first_unreadable(lines, error.line)
+    error.layer == name
+      and is_first_unreadable(lines, error.line)
+      and is_fault_in_rule(words_in(lines[error.line - 1]), error.problem)
   }
 
   // No rule is lost, changed or made up, and none is moved or repeated.
@@ -81,6 +83,7 @@ pub fn Layer.parse(name: Str, text: Str) -> Layer fails ParseError {
 pub fn Device.parse(text: Str) -> Device fails Problem {
   claim succeeds == is_device(text)
   claim if succeeds { spells_device(text, result) }
+  claim if fails problem { is_fault_in_device(text, problem) }
 
   (vendor, some(product)) = text.cut(':') else fail :bad_device(text)
   Device { vendor: parse_id(vendor), product: parse_id(product) }
@@ -91,6 +94,7 @@ fn parse_rule(words: [Str], line: Int) -> Rule fails Problem {
 
   claim succeeds == is_rule(words)
   claim if succeeds { spell_rule(words, result) and result.line == line }
+  claim if fails problem { is_fault_in_rule(words, problem) }
 
   Rule { devices: parse_devices(words[0]), flags: parse_flags(words[1..]), line }
 }
@@ -98,6 +102,7 @@ fn parse_rule(words: [Str], line: Int) -> Rule fails Problem {
 fn parse_devices(word: Str) -> DeviceRange fails Problem {
   claim succeeds == is_devices(word)
   claim if succeeds { spells_devices(word, result) }
+  claim if fails problem { is_fault_in_devices(word, problem) }
 
   (vendors, some(products)) = word.cut(':') else fail :bad_devices(word)
   DeviceRange { vendors: parse_range(vendors), products: parse_range(products) }
@@ -106,6 +111,7 @@ fn parse_devices(word: Str) -> DeviceRange fails Problem {
 fn parse_range(word: Str) -> IdRange fails Problem {
   claim succeeds == (ends_in(word) is not none)
   claim if succeeds { spells_range(word, result) }
+  claim if fails problem { is_fault_in_range(word, problem) }
 
   (first, some(last)) = word.cut('-') else return IdRange.only(parse_id(word))
   IdRange.between(parse_id(first), parse_id(last)) else fail :backward_range(word)
@@ -114,6 +120,7 @@ fn parse_range(word: Str) -> IdRange fails Problem {
 fn parse_id(word: Str) -> Id fails Problem {
   claim succeeds == (id_in(word) is not none)
   claim if succeeds { id_in(word) == some(Int(result)) }
+  claim if fails problem { is_fault_in_id(word, problem) }
 
   digits = word.strip_prefix("0x") else word.strip_prefix("0X") else word
   number = digits.bytes.parse_digits(16) else fail :bad_id(word)
@@ -123,6 +130,7 @@ fn parse_id(word: Str) -> Id fails Problem {
 fn parse_flags(words: [Str]) -> Map<Flag, Bool> fails Problem {
   claim succeeds == are_flags(words)
   claim if succeeds { spell_flags(words, result) }
+  claim if fails problem { is_fault_in_flags(words, problem) }
 
   if words.is_empty() { fail :no_flags }
   var flags = Map<Flag, Bool>()

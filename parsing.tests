@@ -44,6 +44,10 @@ const bad_lines: List<(Text, Problem)> = [
   ("1:1 +delay=50", :bad_flag("+delay=50")),
   ("1:1 +a\u{a0}b", :bad_flag("+a\u{a0}b")),
   ("1:1 +a +b -a", :set_and_cleared("a")),
+  ("1:1 +a +b -b", :set_and_cleared("b")),
+  ("1:1 +a b +c", :bad_flag("b")),
+  ("1:1 +a +b, +c", :bad_flag("+b,")),
+  ("1:0x100000000 +a", :bad_id("0x100000000")),
 ]
 
 test "a line that can't be read fails the whole layer, wherever it is, and says why" {
@@ -58,6 +62,14 @@ test "a line that can't be read fails the whole layer, wherever it is, and says 
 
 test "the first of several bad lines is the one that's reported" {
   expect refusal("1:1 +a\n1:1\n1:1 b") == ParseError { layer: "site", line: 2, problem: :no_flags }
+}
+
+test "the leftmost of a line's faults is the one that's reported" {
+  expect refusal("g-h:i j")?.problem == :bad_id("g")
+  expect refusal("2-1:i")?.problem == :backward_range("2-1")
+  expect refusal("1:1 a b +c -c")?.problem == :bad_flag("a")
+  expect refusal("1:1 +c -c a")?.problem == :set_and_cleared("c")
+  expect Device.parse("g:h") fails :bad_id("g")
 }
 
 test "an error's message names the layer, the line and what's wrong" {

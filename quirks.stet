@@ -7,4 +7,4 @@ must be proved
 must not panic
 must terminate
 
-part devices, layers, precedence, lint, grammar, parsing, reports, proofs/line_endings
+part devices, layers, precedence, lint, grammar, faults, parsing, reports, proofs/line_endings

@@ -1,0 +1,41 @@
+// What an error may say is wrong. It has to quote the part that's at fault, and be right about it.
+// The claims in parsing.stet are written in terms of these definitions, which the code never calls.
+
+part of quirks
+
+pub spec fn is_fault_in_id(word: [u8], problem: Problem) -> Bool {
+  problem is :bad_id(quoted) and quoted == word and id_in(word) is none
+}
+
+pub spec fn is_fault_in_device(word: [u8], problem: Problem) -> Bool {
+  colon = word.find(':') else return problem is :bad_device(quoted) and quoted == word
+  is_fault_in_id(word[..colon], problem) or is_fault_in_id(word[colon + 1..], problem)
+}
+
+pub spec fn is_fault_in_range(word: [u8], problem: Problem) -> Bool {
+  dash = word.find('-') else return is_fault_in_id(word, problem)
+  if id_in(word[..dash]) is some(first) and id_in(word[dash + 1..]) is some(last) {
+    problem is :backward_range(quoted) and quoted == word and first > last
+  } else {
+    is_fault_in_id(word[..dash], problem) or is_fault_in_id(word[dash + 1..], problem)
+  }
+}
+
+pub spec fn is_fault_in_devices(word: [u8], problem: Problem) -> Bool {
+  colon = word.find(':') else return problem is :bad_devices(quoted) and quoted == word
+  is_fault_in_range(word[..colon], problem) or is_fault_in_range(word[colon + 1..], problem)
+}
+
+pub spec fn is_fault_in_flags(words: [[u8]], problem: Problem) -> Bool {
+  match problem {
+    :no_flags => words.size == 0
+    :bad_flag(quoted) => words.has(quoted) and not is_flag(quoted)
+    :set_and_cleared(flag) => words.has("+" + flag) and words.has("-" + flag)
+    else => false
+  }
+}
+
+pub spec fn is_fault_in_rule(words: [[u8]], problem: Problem) -> Bool {
+  words.size > 0
+    and (is_fault_in_devices(words[0], problem) or is_fault_in_flags(words[1..], problem))
+}
