@@ -86,6 +86,21 @@ test "an error's message names the layer, the line and what's wrong" {
   expect "{error}" == "site line 3: {message}"
 }
 
+test "an error's message shows a character that would be invisible, or would act on a terminal" {
+  (line, message) = each(
+    // Two files were joined, and the second began with a byte order mark.
+    ("\u{feff}0bda:0158 +a", `'\u{feff}0bda' isn't a hexadecimal identifier from 0 to ffffffff`),
+    // These were pasted from a web page, with a zero-width space and a minus sign.
+    ("0bda:0158\u{200b} +a", `'0158\u{200b}' isn't a hexadecimal identifier from 0 to ffffffff`),
+    ("0bda:0158 \u{2212}uas", `expected +flag or -flag, but found '\u{2212}uas'`),
+    // This would erase the error from the screen, and write "ok" in its place.
+    ("1:1 \u{1b}[2K\u{1b}[Gok", `expected +flag or -flag, but found '\u{1b}[2K\u{1b}[Gok'`),
+  )
+
+  error = refusal("1:1 +fine\n{line}") else panic("the line is bad")
+  expect "{error}" == "site line 2: {message}"
+}
+
 expect "{Problem.bad_device("0bda")}"
   == "expected VENDOR:PRODUCT, as in 0bda:0158, but found '0bda'"
 
