@@ -39,3 +39,8 @@ pub spec fn is_fault_in_rule(words: [[u8]], problem: Problem) -> Bool {
   words.size > 0
     and (is_fault_in_devices(words[0], problem) or is_fault_in_flags(words[1..], problem))
 }
+
+// Whether the text is one line of printable ASCII, which every terminal shows as it is.
+pub spec fn is_visible(text: [u8]) -> Bool {
+  every byte in text { ' ' <= byte <= '~' }
+}

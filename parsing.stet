@@ -17,11 +17,18 @@ pub type Problem =
   | set_and_cleared(Flag)
 
 ParseError is Shown {
-  fn text(self) -> Text { "{@layer} line {@line}: {@problem}" }
+  fn text(self) -> Text {
+    claim if is_visible(@layer) { is_visible(result) }
+
+    "{@layer} line {@line}: {@problem}"
+  }
 }
 
 Problem is Shown {
   fn text(self) -> Text {
+    // Whatever a layer holds, it can't hide a character in a message or act on a terminal.
+    claim is_visible(result)
+
     match self {
       :bad_device(word) => "expected VENDOR:PRODUCT, as in 0bda:0158, but found '{word}'"
       :bad_devices(word) => "expected VENDORS:PRODUCTS, as in 0bda:0100-01ff, but found '{word}'"

@@ -101,6 +101,24 @@ test "an error's message shows a character that would be invisible, or would act
   expect "{error}" == "site line 2: {message}"
 }
 
+test "every message quotes each character as itself or by its code" (before: Char, after: Char) {
+  word = "{before}x{after}"
+  problem: Problem = each(
+    :bad_device(word),
+    :bad_devices(word),
+    :bad_id(word),
+    :backward_range(word),
+    :bad_flag(word),
+    :set_and_cleared(word),
+  )
+
+  shown = [before, after][..].map(character => {
+    if character is ' '..='~' { "{character}" } else { `\u{` + Int(character).hex(1) + "}" }
+  })
+
+  expect "{problem}".contains("'{shown[0]}x{shown[1]}'")
+}
+
 expect "{Problem.bad_device("0bda")}"
   == "expected VENDOR:PRODUCT, as in 0bda:0158, but found '0bda'"
 
