@@ -23,6 +23,8 @@
 - Flag names are case-sensitive, and there's no list of known flags, so a misspelled name is a new flag.
 - A line is refused if it has no flags, or both sets and clears one. Repeating a flag with the same sign is allowed.
 - If a line has several faults, the error is about the leftmost.
+- An error's message shows any character of the quoted word that isn't printable ASCII by its code, as in `'\u{feff}0bda'`. The `Problem` holds the word as it was written.
+- A layer's name, and the name of a flag that was built in code, come from the calling program, and are printed as they're given.
 - There's no `*` for "any identifier", since how narrow it is would depend on the bus. Write `0000-ffff`.
 - An identifier may start with `0x`. Lines may end in LF, CR LF or CR, and a leading byte order mark is ignored, even if it's doubled.
 - A report cites a rule by its line, or by its number, from 1, if it was built in code.

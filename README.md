@@ -64,6 +64,7 @@ For any text:
 - A loaded layer has one rule for each line that holds one, in order, and no others. Each has its line's number, and exactly the ranges and flags written there, with each name's case kept.
 - `Device.parse` succeeds exactly when it's given two identifiers with a colon between them, and returns those.
 - An error's `Problem` is true of the bad line or device, and holds the very part that's at fault, as faults.stet defines it.
+- An error's message is one line of printable ASCII, if the layer's name is, so a layer's text can't hide a character in it or act on a terminal.
 
 No call panics or runs forever, though it can run out of memory.
 

@@ -30,15 +30,33 @@ Problem is Shown {
     claim is_visible(result)
 
     match self {
-      :bad_device(word) => "expected VENDOR:PRODUCT, as in 0bda:0158, but found '{word}'"
-      :bad_devices(word) => "expected VENDORS:PRODUCTS, as in 0bda:0100-01ff, but found '{word}'"
-      :bad_id(word) => "'{word}' isn't a hexadecimal identifier from 0 to ffffffff"
-      :backward_range(word) => "the range '{word}' ends before it starts"
+      :bad_device(word) => "expected VENDOR:PRODUCT, as in 0bda:0158, but found {in_quotes(word)}"
+      :bad_devices(word) =>
+        "expected VENDORS:PRODUCTS, as in 0bda:0100-01ff, but found {in_quotes(word)}"
+      :bad_id(word) => "{in_quotes(word)} isn't a hexadecimal identifier from 0 to ffffffff"
+      :backward_range(word) => "the range {in_quotes(word)} ends before it starts"
       :no_flags => "the rule doesn't set or clear any flag"
-      :bad_flag(word) => "expected +flag or -flag, but found '{word}'"
-      :set_and_cleared(flag) => "the rule both sets and clears '{flag}'"
+      :bad_flag(word) => "expected +flag or -flag, but found {in_quotes(word)}"
+      :set_and_cleared(flag) => "the rule both sets and clears {in_quotes(flag)}"
     }
   }
+}
+
+// A rule is written in printable ASCII, so any other character is a fault that the reader has to
+// see. It's shown by its code, since it may be invisible or look just like the right one.
+fn in_quotes(word: Str) -> Text {
+  claim is_visible(result)
+
+  var shown = ""
+  for character in word.chars {
+    if character is ' '..='~' {
+      shown.push_char(character)
+    } else {
+      shown.add("\\u\{{Int(character).hex(1)}\}")
+    }
+  }
+
+  "'{shown}'"
 }
 
 // Reads a whole layer, or fails. The name is for messages, so a file's name suits it.
