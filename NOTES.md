@@ -4,6 +4,9 @@
 1. **Does a higher layer hide flags that it doesn't mention?** SPEC.md says "For each flag, a device's answer comes from the highest layer that has a rule matching the device". We count only the rules that set or clear that flag, both to pick the layer and within it. Otherwise a site rule about the reset delay would silently drop a shipped fix for the same device's capacity. To turn a flag off, clear it.
 2. **What is "narrowest" when a rule has two ranges?** We take the rule that matches the fewest devices: its number of vendors times its number of products. Neither range counts for more than the other.
 3. **How wide is an identifier?** SPEC.md doesn't say. We take 32 bits, which covers USB, PCI, HID and FireWire.
+4. **Should a flag's name have to start with a letter?** We let it start with a digit, as in `64bit_dma`. So a stray space in a range, as in `0bda:0100 -01ff +uas`, loads without complaint, as a rule for one product that clears a flag named `01ff`. Requiring a letter would catch most such slips, though not `-ffff`, and would refuse names that load today. A list of known flags would catch them all, and misspellings too.
+5. **Should a rare line break in a comment be refused?** Only LF and CR end a line. Some editors also break a line at U+0085, U+2028, U+2029, a vertical tab or a form feed. A rule that follows one of those in a comment looks live there, but is part of the comment, and is silently left out. We could refuse such a comment, or end the line there.
+6. **How large can a layer be?** SPEC.md doesn't say. We take it to be tens of thousands of rules at most, so the lint compares every pair. Much larger layers would need it to index the ranges. README.md has the timings.
 
 ## Rules that must always hold
 1. A rule only affects the devices in its ranges, and only the flags that it names.
@@ -27,4 +30,4 @@
 - A layer's name, and the name of a flag that was built in code, come from the calling program, and are printed as they're given.
 - There's no `*` for "any identifier", since how narrow it is would depend on the bus. Write `0000-ffff`.
 - An identifier may start with `0x`. Lines may end in LF, CR LF or CR, and a leading byte order mark is ignored, even if it's doubled.
-- A report cites a rule by its line, or by its number, from 1, if it was built in code.
+- A report cites a rule by its line, or by its number, from 1, if it was built in code. A rule doesn't record which text it came from, so if a program joins two loaded layers' rules into one layer, two of them can be cited by the same line. The positions in a `Decision` or a `Conflict` still tell them apart.

@@ -35,13 +35,13 @@ demo/main.stet is a longer example, with three layers beside it.
 | `lint(layer)` | Returns a `Conflict` for each pair of rules that share a device and disagree on a flag, with those devices and flags. |
 | `lint_report(layer)` | The same, as lines of text. |
 
-The package reads no files itself. `resolve` looks at each rule once, and takes under a millisecond for 100,000 rules. `lint` looks at each pair, and takes about 0.1 s for 10,000 rules and 7 s for 100,000, or longer if most of them overlap.
+The package reads no files itself. `resolve` looks at each rule once. For 100,000 rules it takes under a millisecond if few of them match, and 5 to 10 ms if they all do. `lint` looks at each pair, so ten times the rules take a hundred times as long or more: about 0.1 s for 10,000 rules and 15 s for 100,000. If they all overlap, 10,000 take over a second.
 
 ## Writing a layer
     0bda:0100-01ff       +fix_capacity -uas   # A range of one vendor's products
     1b21-1b22:0000-ffff  +long_reset_delay    # Every 16-bit product of two vendors
 
-Each line has vendors, a colon and products, and then the flags to set (`+`) or clear (`-`). Identifiers are hexadecimal, up to ffffffff, and a range includes both ends. A flag's name is made of ASCII letters, digits, `_`, `.` and `-`, and can't start with `-`.
+Each line has vendors, a colon and products, and then the flags to set (`+`) or clear (`-`). Identifiers are hexadecimal, up to ffffffff, and a range includes both ends. A flag's name is made of ASCII letters, digits, `_`, `.` and `-`, and can't start with `-`. A `#` starts a comment, even in the middle of a word. Put no spaces in a range: `0bda:0100 -01ff` is one product, with a flag named `01ff` cleared.
 
 ## Which rule decides
 Each flag is decided separately, among the rules that match the device and name that flag. The highest layer wins, then the rule that matches the fewest devices, and then the later rule.
@@ -72,4 +72,4 @@ These are only tested:
 - Which problem is reported when a line has several, and the wording of an error's message.
 - Which spelling of a device or a range is printed: at least four digits, in lower case, and one identifier for a range of one.
 
-If you write an `IdRange { first, last }` in code, its order is checked at run time, and a backward one panics. `IdRange.between` returns none instead.
+If you write an `IdRange { first, last }` in code, or assign to one of its ends, its order is checked at run time, and a backward one panics. `IdRange.between` returns none instead.
