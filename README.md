@@ -64,12 +64,12 @@ For any text:
 - A loaded layer has one rule for each line that holds one, in order, and no others. Each has its line's number, and exactly the ranges and flags written there, with each name's case kept.
 - `Device.parse` succeeds exactly when it's given two identifiers with a colon between them, and returns those.
 - An error's `Problem` is true of the bad line or device, and holds the very part that's at fault, as faults.stet defines it.
-- An error's message is one line of printable ASCII, if the layer's name is, so a layer's text can't hide a character in it or act on a terminal.
+- An error's message is one line of printable ASCII, if the layer's name is, so a layer's text can't act on a terminal through it.
 
 No call panics or runs forever, though it can run out of memory.
 
 These are only tested:
-- Which problem is reported when a line has several, and the wording of an error's message.
+- Which problem is reported when a line has several, and the wording of an error's message, including that it shows every character of the word that it quotes.
 - Which spelling of a device or a range is printed: at least four digits, in lower case, and one identifier for a range of one.
 
 If you write an `IdRange { first, last }` in code, or assign to one of its ends, its order is checked at run time, and a backward one panics. `IdRange.between` returns none instead.
