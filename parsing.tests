@@ -171,3 +171,51 @@ test "an identifier has no sign, separator or second 0x" {
   word = each("+1", "1_0", "0x0x1", "0x0X1", "x1", "1h", " 1")
   expect Device.parse("1:{word}") fails :bad_id(_)
 }
+
+fn message_for(text: Str) -> Text? { refusal(text).map(error => "{error}") }
+
+const split_advice =
+  "may be a range with a space in it; close it up, or write the product as a range of one"
+
+test "a range with a stray space is refused, and the message quotes both halves" {
+  (line, quoted) = each(
+    ("0bda:0100 -01ff +uas", "0bda:0100 -01ff"),
+    ("0bda:0100\t  -01ff +uas", "0bda:0100 -01ff"),
+    ("0bda:0100 -ffff", "0bda:0100 -ffff"),
+    ("0bda:0100 -0x1FF +uas", "0bda:0100 -0x1FF"),
+    ("0bda:0100 -0100 +uas", "0bda:0100 -0100"),
+    ("1b21-1b22:0 -ffff +uas", "1b21-1b22:0 -ffff"),
+    ("0bda:0158 -cdc", "0bda:0158 -cdc"),
+    ("0bda:0158 -ffffffff# All the rest", "0bda:0158 -ffffffff"),
+    // These have a second fault, further right.
+    ("0bda:0100 -01ff +01ff", "0bda:0100 -01ff"),
+    ("0bda:0100 -01ff uas", "0bda:0100 -01ff"),
+  )
+
+  expect message_for(line) == "site line 1: '{quoted}' {split_advice}"
+}
+
+test "two words aren't taken for a split range unless they're devices and a flag" {
+  expect message_for("0bda:0100 01ff +uas")
+    == "site line 1: expected +flag or -flag, but found '01ff'"
+
+  expect refusal("0bda:0100- 01ff +uas")?.problem == :bad_id("")
+  expect refusal("0bda:0100 - 01ff +uas")?.problem == :bad_flag("-")
+  expect refusal("1b21 -1b22:0 +uas")?.problem == :bad_devices("1b21")
+}
+
+test "a flag may look like an identifier, if it couldn't be the end of the range" {
+  (line, product, flags) = each(
+    ("0bda:0158-0158 -cdc", 0x158, "-cdc"),
+    ("0bda:0158 +uas -cdc", 0x158, "+uas -cdc"),
+    ("0bda:0158 +ecc", 0x158, "+ecc"),
+    ("0bda:8153 -cdc", 0x8153, "-cdc"),
+    ("0bda:0158 -0157", 0x158, "-0157"),
+    ("0bda:0158 -64bit_dma", 0x158, "-64bit_dma"),
+    ("0bda:0158 -100000000", 0x158, "-100000000"),
+  )
+
+  named = flags.words().map(word => (copy word[1..], word.starts_with("+")))
+  rule = rule_of((0xbda, 0xbda), (u32(product), u32(product)), named)
+  expect Layer.parse("site", line).rules == [Rule { ..rule, line: 1 }]
+}
