@@ -70,8 +70,16 @@ pub spec fn spell_flags(words: [[u8]], flags: Map<Flag, Bool>) -> Bool {
   }
 }
 
+// Whether the first two words can be read both as devices and a flag, and as one range of devices.
+pub spec fn begins_with_split_range(words: [[u8]]) -> Bool {
+  words.size >= 2 and is_devices(words[0]) and is_flag(words[1]) and is_devices(words[0] + words[1])
+}
+
 pub spec fn is_rule(words: [[u8]]) -> Bool {
-  words.size > 0 and is_devices(words[0]) and are_flags(words[1..])
+  words.size > 0
+    and is_devices(words[0])
+    and are_flags(words[1..])
+    and not begins_with_split_range(words)
 }
 
 pub spec fn spell_rule(words: [[u8]], rule: Rule) -> Bool {

@@ -219,3 +219,14 @@ test "a flag may look like an identifier, if it couldn't be the end of the range
   rule = rule_of((0xbda, 0xbda), (u32(product), u32(product)), named)
   expect Layer.parse("site", line).rules == [Rule { ..rule, line: 1 }]
 }
+
+test "a space anywhere inside any range of devices is refused" (devices: DeviceRange) {
+  gap = each(" ", "\t", "\u{c}", " \t ")
+  prefix = each("", "0x")
+  ranges = [devices.vendors, devices.products]
+  word = ranges[..].map(ids => "{prefix}{ids.first.hex(1)}-{prefix}{ids.last.hex(4)}").join(":")
+  expect Layer.parse("site", "{word} +uas").rules[0].devices == devices
+  for at in 1..word.size {
+    expect refusal("1:1 +fine\n{word[..at]}{gap}{word[at..]} +uas\n2:2")?.line == 2
+  }
+}
