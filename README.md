@@ -41,7 +41,9 @@ The package reads no files itself. `resolve` looks at each rule once. For 100,00
     0bda:0100-01ff       +fix_capacity -uas   # A range of one vendor's products
     1b21-1b22:0000-ffff  +long_reset_delay    # Every 16-bit product of two vendors
 
-Each line has vendors, a colon and products, and then the flags to set (`+`) or clear (`-`). Identifiers are hexadecimal, up to ffffffff, and a range includes both ends. A flag's name is made of ASCII letters, digits, `_`, `.` and `-`, and can't start with `-`. A `#` starts a comment, even in the middle of a word. Put no spaces in a range: `0bda:0100 -01ff` is one product, with a flag named `01ff` cleared.
+Each line has vendors, a colon and products, and then the flags to set (`+`) or clear (`-`). Identifiers are hexadecimal, up to ffffffff, and a range includes both ends. A flag's name is made of ASCII letters, digits, `_`, `.` and `-`, and can't start with `-`. A `#` starts a comment, even in the middle of a word.
+
+Put no spaces in a range. A line such as `0bda:0100 -01ff +uas` is refused, because its devices and its first flag, closed up, would also be a range of devices. That goes for a real flag whose name happens to be hexadecimal too, so to clear one such as `cdc` first on the line, write the product as a range of one: `0bda:0158-0158 -cdc`. A split range that also runs backward still loads: `0bda:01ff -0100` is one product, with a flag named `0100` cleared. So does one whose end is too large for an identifier.
 
 ## Which rule decides
 Each flag is decided separately, among the rules that match the device and name that flag. The highest layer wins, then the rule that matches the fewest devices, and then the later rule.
@@ -61,6 +63,7 @@ For any layers, and all identifier ranges:
 
 For any text:
 - `Layer.parse` succeeds exactly when every line is blank, a comment or a well-formed rule, as grammar.stet defines them. Otherwise its error names the layer and the first bad line.
+- No line loads if it begins with devices and a flag that, closed up, are also a range of devices. Its error quotes those two words, whatever else is wrong further right.
 - A loaded layer has one rule for each line that holds one, in order, and no others. Each has its line's number, and exactly the ranges and flags written there, with each name's case kept.
 - `Device.parse` succeeds exactly when it's given two identifiers with a colon between them, and returns those.
 - An error's `Problem` is true of the bad line or device, and holds the very part that's at fault, as faults.stet defines it.

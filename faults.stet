@@ -36,6 +36,10 @@ pub spec fn is_fault_in_flags(words: [[u8]], problem: Problem) -> Bool {
 }
 
 pub spec fn is_fault_in_rule(words: [[u8]], problem: Problem) -> Bool {
+  if begins_with_split_range(words) {
+    return problem is :split_range(quoted) and quoted == words[0] + " " + words[1]
+  }
+
   words.size > 0
     and (is_fault_in_devices(words[0], problem) or is_fault_in_flags(words[1..], problem))
 }

@@ -12,6 +12,7 @@ pub type Problem =
   | bad_devices(Text)
   | bad_id(Text)
   | backward_range(Text)
+  | split_range(Text)
   | no_flags
   | bad_flag(Text)
   | set_and_cleared(Flag)
@@ -35,6 +36,7 @@ Problem is Shown {
         "expected VENDORS:PRODUCTS, as in 0bda:0100-01ff, but found {in_quotes(word)}"
       :bad_id(word) => "{in_quotes(word)} isn't a hexadecimal identifier from 0 to ffffffff"
       :backward_range(word) => "the range {in_quotes(word)} ends before it starts"
+      :split_range(words) => "{in_quotes(words)} may be a range with a space in it; close it up, or write the product as a range of one"
       :no_flags => "the rule doesn't set or clear any flag"
       :bad_flag(word) => "expected +flag or -flag, but found {in_quotes(word)}"
       :set_and_cleared(flag) => "the rule both sets and clears {in_quotes(flag)}"
@@ -121,7 +123,23 @@ fn parse_rule(words: [Str], line: Int) -> Rule fails Problem {
   claim if succeeds { spell_rule(words, result) and result.line == line }
   claim if fails problem { is_fault_in_rule(words, problem) }
 
-  Rule { devices: parse_devices(words[0]), flags: parse_flags(words[1..]), line }
+  devices = parse_devices(words[0])
+  if words.size >= 2 and is_split_range(words[0], words[1]) {
+    fail :split_range("{words[0]} {words[1]}")
+  }
+
+  Rule { devices, flags: parse_flags(words[1..]), line }
+}
+
+// "0bda:0100 -01ff" would otherwise load as one product, with a flag named 01ff cleared.
+fn is_split_range(devices: Str, next: Str) -> Bool {
+  claim if is_devices(devices) {
+    result == (is_flag(next) and is_devices(devices.bytes + next.bytes))
+  }
+
+  if not next.starts_with("-") { return false }
+  _ = parse_devices("{devices}{next}") catch _ { return false }
+  true
 }
 
 fn parse_devices(word: Str) -> DeviceRange fails Problem {

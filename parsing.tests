@@ -36,6 +36,7 @@ const bad_lines: List<(Text, Problem)> = [
   ("100000000:1 +a", :bad_id("100000000")),
   ("1:10000000000000001 +a", :bad_id("10000000000000001")),
   ("1:5-4 +a", :backward_range("5-4")),
+  ("1:4 -5 +a", :split_range("1:4 -5")),
   ("1:1 # +a", :no_flags),
   ("1:1 a", :bad_flag("a")),
   ("1:1 + a", :bad_flag("+")),
@@ -108,6 +109,7 @@ test "every message quotes each character as itself or by its code" (before: Cha
     :bad_devices(word),
     :bad_id(word),
     :backward_range(word),
+    :split_range(word),
     :bad_flag(word),
     :set_and_cleared(word),
   )

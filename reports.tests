@@ -46,7 +46,7 @@ test "an explanation has every flag, however many there are" {
 
 test "a conflict's line has every flag in dispute, however many there are" {
   flags = List.filled_by(300, n => "f{n.zero_pad(3)}")
-  layer = Layer.parse("site", "1:1 +{flags.reversed().join(" +")}\n1:1 -{flags.join(" -")}")
+  layer = Layer.parse("site", "1:1 +{flags.reversed().join(" +")}\n1:1-1 -{flags.join(" -")}")
   pair = "site: line 1 (0001:0001) and line 2 (0001:0001)"
   expect lint_report(layer) == ["{pair} disagree on {flags.join(", ")} for 0001:0001"]
 }
