@@ -232,3 +232,43 @@ test "a space anywhere inside any range of devices is refused" (devices: DeviceR
     expect refusal("1:1 +fine\n{word[..at]}{gap}{word[at..]} +uas\n2:2")?.line == 2
   }
 }
+
+const break_advice = "which some editors show as a line break"
+
+test "a comment that hides a line break is refused, and the message shows the first by its code" {
+  (character, code) = each(
+    ("\u{b}", `\u{b}`),
+    ("\u{c}", `\u{c}`),
+    ("\u{85}", `\u{85}`),
+    ("\u{2028}", `\u{2028}`),
+    ("\u{2029}", `\u{2029}`),
+  )
+
+  line = each(
+    "# readers{character}0bda:0100-01ff +fix_capacity",
+    "#{character}",
+    "1:1 +a # é # at the end{character}",
+    "1:1 +a#{character}\u{2029}\u{2028}\u{85}\u{c}\u{b}",
+  )
+
+  expect message_for("1b21:1042 +long_reset_delay\n{line}")
+    == "site line 2: the comment holds '{code}', {break_advice}"
+}
+
+test "a fault before the comment is reported first" {
+  expect message_for("0bda:01ff-0100 +uas # a\u{2028}")
+    == "site line 1: the range '01ff-0100' ends before it starts"
+
+  for (bad, problem) in bad_lines { expect refusal("{bad} # a\u{2028}")?.problem == problem }
+}
+
+test "outside a comment, a form feed is white space and the other rare line breaks are faults" {
+  expect Layer.parse("site", "# Åsa's café — 日本語 …\n\u{c}\n0bda:0158 +uas").rules
+    == [Rule { ..rule_of((0xbda, 0xbda), (0x158, 0x158), [("uas", true)]), line: 3 }]
+
+  expect Layer.parse("site", "\u{c}1:1\u{c}+a\u{c}# b") == Layer.parse("site", "1:1 +a")
+  for character in ["\u{b}", "\u{85}", "\u{2028}", "\u{2029}"] {
+    expect refusal("{character}# a")?.problem == :bad_devices(character)
+    expect refusal("1:1 +a{character}")?.problem == :bad_flag("+a{character}")
+  }
+}
