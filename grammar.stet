@@ -106,7 +106,20 @@ pub spec fn words_in(line: [u8]) -> [[u8]] { line[..line.find('#') else line.siz
 
 pub spec fn is_blank(line: [u8]) -> Bool { words_in(line).size == 0 }
 
-pub spec fn is_readable(line: [u8]) -> Bool { is_blank(line) or is_rule(words_in(line)) }
+// The characters that come after the first '#', as code points.
+pub spec fn comment_in(line: [u8]) -> [Int] {
+  if line.find('#') is some(at) { utf8_chars(line[at + 1..]) } else { [] }
+}
+
+// Unicode ends a line at each of these, as well as at LF and CR, and so do some editors.
+pub spec fn is_rare_line_break(code: Int) -> Bool { code is 0xb | 0xc | 0x85 | 0x2028 | 0x2029 }
+
+pub spec fn has_readable_words(line: [u8]) -> Bool { is_blank(line) or is_rule(words_in(line)) }
+
+// A comment is never loaded, so no part of one may look like a line of its own.
+pub spec fn is_readable(line: [u8]) -> Bool {
+  has_readable_words(line) and every code in comment_in(line) { not is_rare_line_break(code) }
+}
 
 // The line counts from 1.
 pub spec fn is_first_unreadable(lines: [[u8]], line: Int) -> Bool {

@@ -272,3 +272,32 @@ test "outside a comment, a form feed is white space and the other rare line brea
     expect refusal("1:1 +a{character}")?.problem == :bad_flag("+a{character}")
   }
 }
+
+// Unicode's mandatory breaks, from UAX #14.
+const line_breaks: List<Text> = ["\n", "\r", "\u{b}", "\u{c}", "\u{85}", "\u{2028}", "\u{2029}"]
+
+test "a rule that an editor shows below any comment is loaded, or else the layer is refused" (
+  characters: [Char],
+  devices: DeviceRange,
+) {
+  start = each("#", "1:1 +fine #")
+  comment = characters.map(character => "{character}").filter(text => not line_breaks.has(text))
+  for line_break in line_breaks {
+    text = "\n{start}{comment.join("")}{line_break}{devices} +uas"
+    if line_break is "\n" | "\r" {
+      expect Layer.parse("site", text).rules.last()?.devices == devices
+    } else {
+      expect refusal(text)?.line == 2
+    }
+  }
+}
+
+test "a comment may hold every character that isn't a line break" {
+  var comment = ""
+  for code in 0..=0x10_ffff {
+    if Char.of(u32(code)) is some(character) { comment.push_char(character) }
+  }
+
+  for line_break in line_breaks { comment = comment.replace(line_break, "") }
+  expect Layer.parse("site", "1:1 +a #{comment}\n2:2 +b") == Layer.parse("site", "1:1 +a\n2:2 +b")
+}
