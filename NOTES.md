@@ -4,8 +4,7 @@
 1. **Does a higher layer hide flags that it doesn't mention?** SPEC.md says "For each flag, a device's answer comes from the highest layer that has a rule matching the device". We count only the rules that set or clear that flag, both to pick the layer and within it. Otherwise a site rule about the reset delay would silently drop a shipped fix for the same device's capacity. To turn a flag off, clear it.
 2. **What is "narrowest" when a rule has two ranges?** We take the rule that matches the fewest devices: its number of vendors times its number of products. Neither range counts for more than the other.
 3. **How wide is an identifier?** SPEC.md doesn't say. We take 32 bits, which covers USB, PCI, HID and FireWire.
-4. **Should a rare line break in a comment be refused?** Only LF and CR end a line. Some editors also break a line at U+0085, U+2028, U+2029, a vertical tab or a form feed. A rule that follows one of those in a comment looks live there, but is part of the comment, and is silently left out. We could refuse such a comment, or end the line there.
-5. **How large can a layer be?** SPEC.md doesn't say. We take it to be tens of thousands of rules at most, so the lint compares every pair. Much larger layers would need it to index the ranges. README.md has the timings.
+4. **How large can a layer be?** SPEC.md doesn't say. We take it to be tens of thousands of rules at most, so the lint compares every pair. Much larger layers would need it to index the ranges. README.md has the timings.
 
 ## Rules that must always hold
 1. A rule only affects the devices in its ranges, and only the flags that it names.
@@ -17,6 +16,7 @@
 7. A loaded rule has exactly the ranges and flags that are written on its line.
 8. `explain` leaves out no flag that `resolve` decided, and `lint_report` leaves out no conflict that `lint` found.
 9. A stray space never cuts a range that runs forward down to one product. The layer is refused whole, and the error names its first bad line.
+10. A rule that my editor shows on a line of its own never vanishes into the comment above it. The layer is refused whole, and the error names its first bad line.
 
 ## Other rules
 - The lint also lists a deliberate narrow exception to a wide rule, as SPEC.md's wording requires. There's no way to silence a pair.
@@ -27,6 +27,7 @@
 - A line is refused if it has no flags, or both sets and clears one. Repeating a flag with the same sign is allowed.
 - If a line has several faults, the error is about the leftmost.
 - The error for a split range quotes its two words as written, with one space between them, whatever white space the line has there.
+- Outside a comment, a form feed is white space, and a vertical tab, U+0085, U+2028 or U+2029 is part of a word, which it makes a bad one. None of them counts as a line when lines are numbered.
 - An error's message shows any character of the quoted word that isn't printable ASCII by its code, as in `'\u{feff}0bda'`. The `Problem` holds the word as it was written.
 - A layer's name, and the name of a flag that was built in code, come from the calling program, and are printed as they're given.
 - There's no `*` for "any identifier", since how narrow it is would depend on the bus. Write `0000-ffff`.

@@ -45,6 +45,8 @@ Each line has vendors, a colon and products, and then the flags to set (`+`) or 
 
 Put no spaces in a range. A line such as `0bda:0100 -01ff +uas` is refused, because its devices and its first flag, closed up, would also be a range of devices. That goes for a real flag whose name happens to be hexadecimal too, so to clear one such as `cdc` first on the line, write the product as a range of one: `0bda:0158-0158 -cdc`. A split range that also runs backward still loads: `0bda:01ff -0100` is one product, with a flag named `0100` cleared. So does one whose end is too large for an identifier.
 
+A comment may hold any character but a vertical tab, a form feed, U+0085, U+2028 or U+2029. Some editors show those as line breaks, so a rule that followed one would look live and be left out. Such a line is refused.
+
 ## Which rule decides
 Each flag is decided separately, among the rules that match the device and name that flag. The highest layer wins, then the rule that matches the fewest devices, and then the later rule.
 
@@ -62,17 +64,17 @@ For any layers, and all identifier ranges:
 - If `lint_report` is empty, no two rules in the layer disagree about any device.
 
 For any text:
-- `Layer.parse` succeeds exactly when every line is blank, a comment or a well-formed rule, as grammar.stet defines them. Otherwise its error names the layer and the first bad line.
+- `Layer.parse` succeeds exactly when every line is blank, a comment or a well-formed rule, and no comment holds one of the five rare line breaks, as grammar.stet defines them. Otherwise its error names the layer and the first bad line.
 - No line loads if it begins with devices and a flag that, closed up, are also a range of devices. Its error quotes those two words, whatever else is wrong further right.
 - A loaded layer has one rule for each line that holds one, in order, and no others. Each has its line's number, and exactly the ranges and flags written there, with each name's case kept.
 - `Device.parse` succeeds exactly when it's given two identifiers with a colon between them, and returns those.
-- An error's `Problem` is true of the bad line or device, and holds the very part that's at fault, as faults.stet defines it.
+- An error's `Problem` is true of the bad line or device, and holds the very part that's at fault, as faults.stet defines it. A comment is only blamed if the line has no fault before it, and then for its first rare line break.
 - An error's message is one line of printable ASCII, if the layer's name is, so a layer's text can't act on a terminal through it.
 
 No call panics or runs forever, though it can run out of memory.
 
 These are only tested:
-- Which problem is reported when a line has several, and the wording of an error's message, including that it shows every character of the word that it quotes.
+- Which problem is reported when a line has several, apart from the two cases above, and the wording of an error's message, including that it shows every character of the word that it quotes.
 - Which spelling of a device or a range is printed: at least four digits, in lower case, and one identifier for a range of one.
 
 If you write an `IdRange { first, last }` in code, or assign to one of its ends, its order is checked at run time, and a backward one panics. `IdRange.between` returns none instead.

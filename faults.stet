@@ -44,6 +44,21 @@ pub spec fn is_fault_in_rule(words: [[u8]], problem: Problem) -> Bool {
     and (is_fault_in_devices(words[0], problem) or is_fault_in_flags(words[1..], problem))
 }
 
+pub spec fn is_fault_in_comment(codes: [Int], problem: Problem) -> Bool {
+  problem is :line_break_in_comment(character)
+    and codes.find_where(code => is_rare_line_break(code)) is some(first)
+    and codes[first] == Int(character)
+}
+
+// The comment is only blamed if all is well before it.
+pub spec fn is_fault_in_line(line: [u8], problem: Problem) -> Bool {
+  if has_readable_words(line) {
+    is_fault_in_comment(comment_in(line), problem)
+  } else {
+    is_fault_in_rule(words_in(line), problem)
+  }
+}
+
 // Whether the text is one line of printable ASCII, which every terminal shows as it is.
 pub spec fn is_visible(text: [u8]) -> Bool {
   every byte in text { ' ' <= byte <= '~' }

@@ -16,6 +16,7 @@ pub type Problem =
   | no_flags
   | bad_flag(Text)
   | set_and_cleared(Flag)
+  | line_break_in_comment(Char)
 
 ParseError is Shown {
   fn text(self) -> Text {
@@ -40,6 +41,8 @@ Problem is Shown {
       :no_flags => "the rule doesn't set or clear any flag"
       :bad_flag(word) => "expected +flag or -flag, but found {in_quotes(word)}"
       :set_and_cleared(flag) => "the rule both sets and clears {in_quotes(flag)}"
+      :line_break_in_comment(character) =>
+        "the comment holds {in_quotes("{character}")}, which some editors show as a line break"
     }
   }
 }
@@ -70,7 +73,7 @@ pub fn Layer.parse(name: Str, text: Str) -> Layer fails ParseError {
   claim if fails error {
     error.layer == name
       and is_first_unreadable(lines, error.line)
-      and is_fault_in_rule(words_in(lines[error.line - 1]), error.problem)
+      and is_fault_in_line(lines[error.line - 1], error.problem)
   }
 
   // No rule is lost, changed or made up, and none is moved or repeated.
@@ -95,12 +98,15 @@ pub fn Layer.parse(name: Str, text: Str) -> Layer fails ParseError {
     invariant has_each_line(lines, rules, index) and is_in_line_order(rules)
     invariant every rule in rules { is_as_written(lines, rule) and (rule.line else 0) <= index }
 
-    (content, _comment) = written.cut('#')
+    (content, comment) = written.cut('#')
     words = content.words().list()
-    if words.is_empty() { continue }
     line = index + 1
-    rule = parse_rule(words, line) catch problem { fail ParseError { layer: name, line, problem } }
-    rules.push(rule)
+    {
+      if not words.is_empty() { rules.push(parse_rule(words, line)) }
+      if comment is some(remark) { check_comment(remark) }
+    } catch problem {
+      fail ParseError { layer: name, line, problem }
+    }
   }
 
   Layer { name, rules }
@@ -114,6 +120,21 @@ pub fn Device.parse(text: Str) -> Device fails Problem {
 
   (vendor, some(product)) = text.cut(':') else fail :bad_device(text)
   Device { vendor: parse_id(vendor), product: parse_id(product) }
+}
+
+// Some editors end a line at each of these characters. A rule that follows one would look live
+// there, and be left out here.
+fn check_comment(comment: Str) fails Problem {
+  spec codes = utf8_chars(comment)
+
+  claim succeeds == every code in codes { not is_rare_line_break(code) }
+  claim if fails problem { is_fault_in_comment(codes, problem) }
+
+  for character in comment.chars {
+    if character is '\u{b}' | '\u{c}' | '\u{85}' | '\u{2028}' | '\u{2029}' {
+      fail :line_break_in_comment(character)
+    }
+  }
 }
 
 fn parse_rule(words: [Str], line: Int) -> Rule fails Problem {

@@ -49,6 +49,8 @@ const bad_lines: List<(Text, Problem)> = [
   ("1:1 +a b +c", :bad_flag("b")),
   ("1:1 +a +b, +c", :bad_flag("+b,")),
   ("1:0x100000000 +a", :bad_id("0x100000000")),
+  ("# a\u{2029}1:1 +a", :line_break_in_comment('\u{2029}')),
+  ("1:1 +a # a\u{85}", :line_break_in_comment('\u{85}')),
 ]
 
 test "a line that can't be read fails the whole layer, wherever it is, and says why" {
