@@ -69,12 +69,13 @@ For any text:
 - A loaded layer has one rule for each line that holds one, in order, and no others. Each has its line's number, and exactly the ranges and flags written there, with each name's case kept.
 - `Device.parse` succeeds exactly when it's given two identifiers with a colon between them, and returns those.
 - An error's `Problem` is true of the bad line or device, and holds the very part that's at fault, as faults.stet defines it. A comment is only blamed if the line has no fault before it, and then for its first rare line break.
+- An error's message begins with the layer's name as it was given, and the bad line's number in decimal. It quotes the whole of the part that's at fault, with each character as itself or by its code.
 - An error's message is one line of printable ASCII, if the layer's name is, so a layer's text can't act on a terminal through it.
 
 No call panics or runs forever, though it can run out of memory.
 
 These are only tested:
-- Which problem is reported when a line has several, apart from the two cases above, and the wording of an error's message, including that it shows every character of the word that it quotes.
+- Which problem is reported when a line has several, apart from the two cases above, and the rest of a message's wording.
 - Which spelling of a device or a range is printed: at least four digits, in lower case, and one identifier for a range of one.
 
 If you write an `IdRange { first, last }` in code, or assign to one of its ends, its order is checked at run time, and a backward one panics. `IdRange.between` returns none instead.

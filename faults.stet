@@ -63,3 +63,30 @@ pub spec fn is_fault_in_line(line: [u8], problem: Problem) -> Bool {
 pub spec fn is_visible(text: [u8]) -> Bool {
   every byte in text { ' ' <= byte <= '~' }
 }
+
+// The characters that a problem's message has to quote.
+pub spec fn blamed_by(problem: Problem) -> [Char]? {
+  match problem {
+    :bad_device(word)
+      | :bad_devices(word)
+      | :bad_id(word)
+      | :backward_range(word)
+      | :split_range(word)
+      | :bad_flag(word)
+      | :set_and_cleared(word) => word.chars.remaining()
+    :line_break_in_comment(character) => [character]
+    :no_flags => none
+  }
+}
+
+pub spec fn quotation(characters: [Char]) -> [u8] { "'" + spelled_out(characters) + "'" }
+
+// Each character in turn, as itself if it's printable ASCII, and otherwise by its code.
+pub spec fn spelled_out(characters: [Char]) -> [u8] {
+  decreases characters.size
+
+  if characters.size == 0 { return [] }
+  code = Int(characters[0])
+  shown = if 0x20 <= code <= 0x7e { [u8(code)] } else { `\u{` + code.hex(1) + "}" }
+  shown + spelled_out(characters[1..])
+}

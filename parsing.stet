@@ -20,6 +20,7 @@ pub type Problem =
 
 ParseError is Shown {
   fn text(self) -> Text {
+    claim result == @layer + " line " + signed_decimal(@line) + ": " + @problem.text()
     claim if is_visible(@layer) { is_visible(result) }
 
     "{@layer} line {@line}: {@problem}"
@@ -30,6 +31,7 @@ Problem is Shown {
   fn text(self) -> Text {
     // Whatever a layer holds, it can't hide a character in a message or act on a terminal.
     claim is_visible(result)
+    claim if blamed_by(self) is some(blamed) { result.bytes.contains(quotation(blamed)) }
 
     match self {
       :bad_device(word) => "expected VENDOR:PRODUCT, as in 0bda:0158, but found {in_quotes(word)}"
@@ -51,9 +53,12 @@ Problem is Shown {
 // see. It's shown by its code, since it may be invisible or look just like the right one.
 fn in_quotes(word: Str) -> Text {
   claim is_visible(result)
+  claim result == quotation(word.chars.remaining())
 
   var shown = ""
   for character in word.chars {
+    invariant shown + spelled_out(_rest.chars.remaining()) == spelled_out(word.chars.remaining())
+
     if character is ' '..='~' {
       shown.push_char(character)
     } else {

@@ -303,3 +303,21 @@ test "a comment may hold every character that isn't a line break" {
   for line_break in line_breaks { comment = comment.replace(line_break, "") }
   expect Layer.parse("site", "1:1 +a #{comment}\n2:2 +b") == Layer.parse("site", "1:1 +a\n2:2 +b")
 }
+
+test "a message gives the line's number in decimal" {
+  line = each(1, 9, 10, 16, 255, 1000, 65_537)
+  expect message_for("\n".repeat(line - 1) + "0bda:0158")
+    == "site line {line}: the rule doesn't set or clear any flag"
+}
+
+test "a message gives the layer's name as it was given" {
+  name = each("Site/USB.quirks", "", " Åsa's\tlayer ", "Long/".repeat(200))
+  expect Layer.parse(name, "0bda:0158") fails error
+    and "{error}" == "{name} line 1: the rule doesn't set or clear any flag"
+}
+
+test "a message quotes the whole word, however long it is" {
+  word = each("+long_reset_delay_after_resume,+uas", "+{"long_".repeat(2000)},")
+  expect message_for("0bda:0158 {word}")
+    == "site line 1: expected +flag or -flag, but found '{word}'"
+}
