@@ -1,10 +1,7 @@
 # Notes
 
 ## Open questions
-1. **Does a higher layer hide flags that it doesn't mention?** SPEC.md says "For each flag, a device's answer comes from the highest layer that has a rule matching the device". We count only the rules that set or clear that flag, both to pick the layer and within it. Otherwise a site rule about the reset delay would silently drop a shipped fix for the same device's capacity. To turn a flag off, clear it.
-2. **What is "narrowest" when a rule has two ranges?** We take the rule that matches the fewest devices: its number of vendors times its number of products. Neither range counts for more than the other.
-3. **How wide is an identifier?** SPEC.md doesn't say. We take 32 bits, which covers USB, PCI, HID and FireWire.
-4. **How large can a layer be?** SPEC.md doesn't say. We take it to be tens of thousands of rules at most, so the lint compares every pair. Much larger layers would need it to index the ranges. README.md has the timings.
+None.
 
 ## Rules that must always hold
 1. A rule only affects the devices in its ranges, and only the flags that it names.
@@ -20,6 +17,10 @@
 11. An error's message gives the layer's name as it was given, the bad line's number in decimal, and the whole of the word at fault. It's one line of printable ASCII, if the layer's name is.
 
 ## Other rules
+- A higher layer overrides only the flags that it names. Only the rules that set or clear a flag count for it, both to pick the layer and within it. To turn a flag off, clear it.
+- The narrowest rule is the one that matches the fewest devices: its number of vendors times its number of products. Neither range counts for more than the other.
+- An identifier has 32 bits, which covers USB, PCI, HID and FireWire.
+- The lint is meant for tens of thousands of rules at most, and compares every pair. Larger layers aren't refused. README.md has the timings.
 - The lint also lists a deliberate narrow exception to a wide rule, as SPEC.md's wording requires. There's no way to silence a pair.
 - Conflicts come in order of their earlier rule, and then of their later one.
 - An explanation's lines, and the flags in a conflict's line, are in byte order of name, so capitals come first.
