@@ -13,7 +13,7 @@ None.
 7. A loaded rule has exactly the ranges and flags that are written on its line.
 8. `explain` leaves out no flag that `resolve` decided, and `lint_report` leaves out no conflict that `lint` found.
 9. A stray space never cuts a range that runs forward down to one product. The layer is refused whole, and the error names its first bad line.
-10. A rule that my editor shows on a line of its own never vanishes into the comment above it. The layer is refused whole, and the error names its first bad line.
+10. A rule never vanishes into a comment behind a vertical tab, a form feed, U+0085, U+2028 or U+2029. The layer is refused whole, and the error names its first bad line.
 11. An error's message gives the layer's name as it was given, the bad line's number in decimal, and the whole of the word at fault. It's one line of printable ASCII, if the layer's name is.
 
 ## Other rules
