@@ -15,6 +15,8 @@ None.
 9. A stray space never cuts a range that runs forward down to one product. The layer is refused whole, and the error names its first bad line.
 10. A rule never vanishes into a comment behind a vertical tab, a form feed, U+0085, U+2028 or U+2029. The layer is refused whole, and the error names its first bad line.
 11. An error's message gives the layer's name as it was given, the bad line's number in decimal, and the whole of the word at fault. It's one line of printable ASCII, if the layer's name is.
+12. A comparison never disagrees with asking about a device. Wherever a flag changes, exactly one change covers that device and flag, and cites the rules that the two answers do. No change covers anything else.
+13. A new flag of a rule is listed as never decided by it exactly when no device's answer under the new stack traces that flag to that rule.
 
 ## Other rules
 - A higher layer overrides only the flags that it names. Only the rules that set or clear a flag count for it, both to pick the layer and within it. To turn a flag off, clear it.
@@ -35,3 +37,8 @@ None.
 - There's no `*` for "any identifier", since how narrow it is would depend on the bus. Write `0000-ffff`.
 - An identifier may start with `0x`. Lines may end in LF, CR LF or CR, and a leading byte order mark is ignored, even if it's doubled.
 - A report cites a rule by its line, or by its number, from 1, if it was built in code. A rule doesn't record which text it came from, so if a program joins two loaded layers' rules into one layer, two of them can be cited by the same line. The positions in a `Decision` or a `Conflict` still tell them apart.
+- A comparison's change is formed from runs. For one flag and one vendor, a run is a longest stretch of consecutive products for which the flag changes, with one old deciding rule (or none) and one new (or none). The runs of consecutive vendors are joined, as far as they go, if they have the same first product, last product and deciding rules. Nothing else is joined, and two rules that read alike are still two rules.
+- Changes come in byte order of flag, then by first vendor, and then by first product. A flag's total is exact, and the report gives it in decimal, right after that flag's changes.
+- Rules that never decide a new flag come last in the report, one line each, lowest layer first and then in their layer's order, with their flags in byte order. Deciding a flag counts even where that changes nothing.
+- Line numbers and positions don't matter to whether a rule's flag is new, so a second copy of an old rule isn't new. Every flag in a renamed layer is, unless an old layer of that name had it.
+- A comparison's time doesn't grow with how wide the ranges are. Two stacks of 10,000 rules, nearly all for single devices, compare within five seconds, for one vendor or for thousands. Larger stacks aren't refused.
