@@ -8,4 +8,4 @@ must not panic
 must terminate
 
 part devices, layers, precedence, lint, grammar, faults, parsing, reports, proofs/line_endings
-part bids, runs, sweep, changes, overridden
+part bids, runs, sweep, changes, overridden, comparison
