@@ -1,4 +1,4 @@
-// Puts answers and conflicts into words for a maintainer.
+// Puts answers, conflicts and comparisons into words for a maintainer.
 
 part of quirks
 
@@ -13,12 +13,7 @@ pub fn explain(layers: [Layer], device: Device) -> List<Text> {
   }
 
   decisions = resolve(layers, device).decisions
-  decisions.keys().sorted().map(flag => {
-    decision = decisions[flag]
-    layer = layers[decision.layer]
-    verb = if decision.is_set { "set" } else { "cleared" }
-    "{flag} is {verb} by {layer.name} {citation(layer.rules[decision.rule], decision.rule)}"
-  })
+  decisions.keys().sorted().map(flag => "{flag} is {ruling_text(layers, decisions[flag])}")
 }
 
 // Returns a line for each conflict that `lint` finds, such as
@@ -33,6 +28,42 @@ pub fn lint_report(layer: Layer) -> List<Text> {
     flags = conflict.flags.sorted().join(", ")
     "{layer.name}: {earlier} and {later} disagree on {flags} for {conflict.devices}"
   })
+}
+
+// Returns a line for each change that `compare` finds, with each flag's total after its changes,
+// and then a line for each overridden rule.
+pub fn compare_report(old_layers: [Layer], new_layers: [Layer]) -> List<Text> {
+  comparison = compare(old_layers, new_layers)
+  by_flag = comparison.changes.group_by(change => change.flag)
+  var lines = List<Text>()
+  for total in comparison.totals {
+    for change in by_flag[total.flag] { lines.push(change_text(old_layers, new_layers, change)) }
+    lines.push("{total.flag} in all: {total.on} on, {total.off} off")
+  }
+
+  lines + comparison.overridden.map(overridden => overridden_text(new_layers, overridden))
+}
+
+// Such as "uas turns on for 0bda:0158: had no rule, now set by site line 3 (0bda:0100-01ff)".
+fn change_text(old_layers: [Layer], new_layers: [Layer], change: Change) -> Text {
+  turn = if change.turns_on { "on" } else { "off" }
+  was = if change.before is some(it) { "was {ruling_text(old_layers, it)}" } else { "had no rule" }
+  now = if change.after is some(it) { ruling_text(new_layers, it) } else { "has no rule" }
+  "{change.flag} turns {turn} for {change.devices}: {was}, now {now}"
+}
+
+// Such as "site line 3 (0bda:0158) never decides slow, uas".
+fn overridden_text(layers: [Layer], overridden: Overridden) -> Text {
+  layer = layers[overridden.layer]
+  rule = citation(layer.rules[overridden.rule], overridden.rule)
+  "{layer.name} {rule} never decides {overridden.flags.join(", ")}"
+}
+
+// Such as "cleared by site line 3 (0bda:0158)".
+fn ruling_text(layers: [Layer], decision: Decision) -> Text {
+  layer = layers[decision.layer]
+  verb = if decision.is_set { "set" } else { "cleared" }
+  "{verb} by {layer.name} {citation(layer.rules[decision.rule], decision.rule)}"
 }
 
 // Tells a person where to find a rule. One that was built in code is numbered from 1, like a line.

@@ -94,3 +94,114 @@ test "an identifier prints as at least four lower-case digits, and a range of on
   expect "{Device { vendor: u32(id), product: u32(id) }}" == "{text}:{text}"
   expect "{IdRange.only(u32(id))}" == text
 }
+
+fn layer_named(name: Str, lines: [Text]) -> Layer { Layer.parse(name, lines.join("\n")) }
+
+fn shipped() -> Layer {
+  layer_named("defaults", ["0bda:0100-01ff +fix_capacity +uas", "0bda:0180 -fix_capacity"])
+}
+
+test "a comparison shows that a wide site rule undoes a shipped fix" {
+  site = layer_named("site", ["0bda:0000-0158 -uas", "0bda:0170-020f +fix_capacity"])
+  expect compare_report([shipped()], [shipped(), site]) == [
+    "fix_capacity turns on for 0bda:0180: was cleared by defaults line 2 (0bda:0180), now set by site line 2 (0bda:0170-020f)",
+    "fix_capacity turns on for 0bda:0200-020f: had no rule, now set by site line 2 (0bda:0170-020f)",
+    "fix_capacity in all: 17 on, 0 off",
+    "uas turns off for 0bda:0100-0158: was set by defaults line 1 (0bda:0100-01ff), now cleared by site line 1 (0bda:0000-0158)",
+    "uas in all: 0 on, 89 off",
+  ]
+}
+
+test "a comparison is empty if only the deciding rules differ" {
+  swapped = layer_named("defaults", [
+    "# Readers",
+    "0bda:0180 -fix_capacity",
+    "0bda:0100-01ff +fix_capacity +uas",
+  ])
+  site = layer_named("site", ["0bda:0150 +uas -fix_capacty"])
+  expect compare_report([], []).is_empty()
+  expect compare_report([shipped()], [swapped]).is_empty()
+  expect compare_report([shipped()], [shipped(), site]).is_empty()
+}
+
+test "a comparison joins only the vendors whose runs are the same" {
+  site = layer_named("site", ["0001-0004:0010-001f +uas", "0002:0014 -uas"])
+  expect compare_report([], [site]) == [
+    "uas turns on for 0001:0010-001f: had no rule, now set by site line 1 (0001-0004:0010-001f)",
+    "uas turns on for 0002:0010-0013: had no rule, now set by site line 1 (0001-0004:0010-001f)",
+    "uas turns on for 0002:0015-001f: had no rule, now set by site line 1 (0001-0004:0010-001f)",
+    "uas turns on for 0003-0004:0010-001f: had no rule, now set by site line 1 (0001-0004:0010-001f)",
+    "uas in all: 63 on, 0 off",
+  ]
+}
+
+test "a comparison doesn't join the runs of different rules" {
+  site = layer_named("site", ["0001-0003:0000-000f +uas", "0002:0010 +uas", "0004:0000-000f +uas"])
+  expect compare_report([], [site]) == [
+    "uas turns on for 0001-0003:0000-000f: had no rule, now set by site line 1 (0001-0003:0000-000f)",
+    "uas turns on for 0002:0010: had no rule, now set by site line 2 (0002:0010)",
+    "uas turns on for 0004:0000-000f: had no rule, now set by site line 3 (0004:0000-000f)",
+    "uas in all: 65 on, 0 off",
+  ]
+}
+
+test "a comparison shows that a widened rule is no longer the narrower one" {
+  before = layer_named("site", ["0bda:0000-00ff +uas", "0bda:00f0-010f -uas"])
+  after = layer_named("site", ["0bda:0000-00ff +uas", "0bda:00f0-01ff -uas"])
+  expect compare_report([before], [after]) == [
+    "uas turns on for 0bda:00f0-00ff: was cleared by site line 2 (0bda:00f0-010f), now set by site line 1 (0bda:0000-00ff)",
+    "uas in all: 16 on, 0 off",
+  ]
+}
+
+test "a comparison can count every device there is" {
+  expect compare_report([layer_named("site", ["0-ffffffff:0-ffffffff +uas"])], []) == [
+    "uas turns off for 0000-ffffffff:0000-ffffffff: was set by site line 1 (0000-ffffffff:0000-ffffffff), now has no rule",
+    "uas in all: 0 on, 18446744073709551616 off",
+  ]
+}
+
+test "a comparison ends with the new rules that get nowhere" {
+  site = layer_named("site", ["0bda:0000-0158 -uas"])
+  distribution = layer_named("distribution", [
+    "0bda:0150 +uas +no_lpm",
+    "1b21:0010-0011 -slow -Wake",
+    "1b21:0010 -slow -Wake",
+    "1b21:0011 -slow -Wake",
+  ])
+  layers = [shipped(), distribution, site]
+  expect compare_report([shipped(), site], layers) == [
+    "no_lpm turns on for 0bda:0150: had no rule, now set by distribution line 1 (0bda:0150)",
+    "no_lpm in all: 1 on, 0 off",
+    "distribution line 1 (0bda:0150) never decides uas",
+    "distribution line 2 (1b21:0010-0011) never decides Wake, slow",
+  ]
+
+  expect compare_report(layers, layers).is_empty()
+}
+
+test "a comparison cites each rule from its own stack, by its number if it was built in code" {
+  built =
+    layer_of([rule_of((1, 1), (1, 1), [("a", true)]), rule_of((1, 1), (1, 1), [("a", false)])])
+  expect compare_report([layer_named("none", []), layer_named("site", ["", "", "1:1 +a"])], [built])
+    == [
+      "a turns off for 0001:0001: was set by site line 3 (0001:0001), now cleared by sample rule 2 (0001:0001)",
+      "a in all: 0 on, 1 off",
+      "sample rule 1 (0001:0001) never decides a",
+    ]
+}
+
+test "a comparison of 10,000 rules has a line for each change and each total" {
+  has_one_vendor = each(false, true)
+  defaults = layer_named("defaults", List.filled_by(10_000, n => {
+    "{(if has_one_vendor { 0xbda } else { n }).hex(4)}:{n.hex(4)} +q{n % 50}"
+  }))
+
+  report = compare_report([defaults], [defaults, layer_named("site", ["0000-ffff:0000-ffff -q0"])])
+  first = if has_one_vendor { "0bda:0000" } else { "0000:0000" }
+  expect report.size == 201
+  expect report[0]
+    == "q0 turns off for {first}: was set by defaults line 1 ({first}), now cleared by site line 1 (0000-ffff:0000-ffff)"
+  expect report[200] == "q0 in all: 0 on, 200 off"
+  expect compare_report([], [defaults]).size == 10_050
+}
