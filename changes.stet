@@ -19,23 +19,63 @@ data Difference { products: IdRange, before: Decision?, after: Decision? }
 
 // Lists the changes in byte order of flag, then by first vendor, and then by first product.
 fn changes_between(old_layers: [Layer], new_layers: [Layer]) -> List<Change> {
+  claim every change in result { is_accurate_change(old_layers, new_layers, change) }
+  claim every flag: Flag { has_changes_to(old_layers, new_layers, result, flag) }
+  claim are_in_order(result)
+
   old_bids = bids_by_flag(old_layers)
   new_bids = bids_by_flag(new_layers)
-  flags = old_bids.keys() + new_bids.keys().filter(flag => not old_bids.has(flag))
+  flags = flags_in(old_bids, new_bids)
 
   var changes = List<Change>()
-  for flag in flags.sorted() {
-    changes.append(changes_to(flag, bids_for(old_bids, flag), bids_for(new_bids, flag)))
+  for at, flag in flags {
+    invariant every change in changes {
+      is_accurate_change(old_layers, new_layers, change) and at > 0 and change.flag <= flags[at - 1]
+    }
+
+    invariant every done in 0..at { has_changes_to(old_layers, new_layers, changes, flags[done]) }
+    invariant are_in_order(changes)
+
+    found = changes_to(flag, bids_for(old_bids, flag), bids_for(new_bids, flag))
+    proof changes_hold(
+      found,
+      bids_in(old_bids, flag),
+      bids_in(new_bids, flag),
+      old_layers,
+      new_layers,
+      flag,
+    )
+    changes.append(found)
+  }
+
+  prove every flag: Flag {
+    flags.has(flag) or has_changes_to(old_layers, new_layers, changes, flag)
   }
 
   changes
 }
 
+fn flags_in(old_bids: Map<Flag, List<Bid>>, new_bids: Map<Flag, List<Bid>>) -> List<Flag> {
+  claim every flag: Flag {
+    result.has(flag) == (old_bids.has(flag) or new_bids.has(flag))
+  }
+
+  claim every at in 1..result.size { result[at - 1] < result[at] }
+
+  (old_bids.keys() + new_bids.keys().filter(flag => not old_bids.has(flag))).sorted()
+}
+
 fn bids_for(by_flag: Map<Flag, List<Bid>>, flag: Flag) -> [Bid] {
+  claim result == bids_in(by_flag, flag)
+
   if by_flag.get(flag) is some(bids) { bids } else { [] }
 }
 
 fn changes_to(flag: Flag, old_bids: [Bid], new_bids: [Bid]) -> List<Change> {
+  claim every change in result { change.flag == flag and is_sound(change, old_bids, new_bids) }
+  claim are_found_up_to(result, old_bids, new_bids, last_id + 1)
+  claim are_tidy(result)
+
   var changes = List<Change>()
 
   // For each first product, the position of the latest change that has it.
@@ -43,9 +83,51 @@ fn changes_to(flag: Flag, old_bids: [Bid], new_bids: [Bid]) -> List<Change> {
   var old_sweep = Sweep.new(old_bids), new_sweep = Sweep.new(new_bids)
   var first: Id = 0
   loop {
+    decreases last_id - first
+    invariant old_sweep.bids == old_bids
+      and old_sweep.is_valid()
+      and old_sweep.vendor <= first <= old_sweep.last_vendor
+    invariant new_sweep.bids == new_bids
+      and new_sweep.is_valid()
+      and new_sweep.vendor <= first <= new_sweep.last_vendor
+    invariant every change in changes {
+      change.flag == flag
+        and is_sound(change, old_bids, new_bids)
+        and change.devices.vendors.last < first
+    }
+
+    invariant are_found_up_to(changes, old_bids, new_bids, first)
+    invariant are_tidy(changes) and are_latest(latest, changes)
+
     // Neither stack tells these vendors apart.
     vendors = IdRange { first, last: min(old_sweep.last_vendor, new_sweep.last_vendor) }
-    for difference in differences(old_sweep.runs, new_sweep.runs) {
+    found = differences(old_sweep.runs, new_sweep.runs)
+    prove every vendor in vendors.first..=vendors.last {
+      are_differences(found, old_bids, new_bids, vendor)
+    } by {
+      differences_hold(found, old_sweep.runs, new_sweep.runs, old_bids, new_bids, vendor)
+    }
+
+    for at, difference in found {
+      invariant every change in changes {
+        change.flag == flag and is_sound(change, old_bids, new_bids)
+      }
+
+      invariant every change in changes {
+        is_behind(change, vendors, if at == 0 { 0 } else { found[at - 1].products.last + 1 })
+      }
+
+      invariant are_found_up_to(changes, old_bids, new_bids, first)
+      invariant every done in 0..at {
+        every vendor in vendors.first..=vendors.last {
+          every product in found[done].products.first..=found[done].products.last {
+            is_listed(changes, vendor, product)
+          }
+        }
+      }
+
+      invariant are_tidy(changes) and are_latest(latest, changes)
+
       add_change(edit changes, edit latest, flag, vendors, difference)
     }
 
@@ -58,9 +140,34 @@ fn changes_to(flag: Flag, old_bids: [Bid], new_bids: [Bid]) -> List<Change> {
 
 // Lays one vendor's runs under the two stacks side by side.
 fn differences(old_runs: [Run], new_runs: [Run]) -> List<Difference> {
+  proved require is_split_up_to(old_runs, last_id + 1) and is_split_up_to(new_runs, last_id + 1)
+
+  claim are_differences_up_to(result, old_runs, new_runs, last_id + 1)
+
+  proof runs_are_ordered(old_runs, last_id + 1)
+  proof runs_are_ordered(new_runs, last_id + 1)
   var found = List<Difference>()
   var old_at = 0, new_at = 0
   while old_at < old_runs.size and new_at < new_runs.size {
+    decreases old_runs.size + new_runs.size - old_at - new_at
+    invariant 0 <= old_at <= old_runs.size and 0 <= new_at <= new_runs.size
+    invariant (old_at == old_runs.size) == (new_at == new_runs.size)
+    invariant if old_at < old_runs.size {
+      old_runs[old_at].products.first <= new_runs[new_at].products.last
+        and new_runs[new_at].products.first <= old_runs[old_at].products.last
+    }
+
+    invariant are_differences_up_to(
+      found,
+      old_runs,
+      new_runs,
+      if old_at < old_runs.size {
+        max(old_runs[old_at].products.first, new_runs[new_at].products.first)
+      } else {
+        last_id + 1
+      },
+    )
+
     old_run = old_runs[old_at]
     new_run = new_runs[new_at]
     if sets(old_run.decision) != sets(new_run.decision)
@@ -75,7 +182,11 @@ fn differences(old_runs: [Run], new_runs: [Run]) -> List<Difference> {
   found
 }
 
-fn sets(decision: Decision?) -> Bool { decision?.is_set else false }
+fn sets(decision: Decision?) -> Bool {
+  claim result == is_on(decision)
+
+  decision?.is_set else false
+}
 
 // Records a difference, as part of the change that the vendor before had, if that was just the
 // same.
@@ -86,6 +197,13 @@ fn add_change(
   vendors: IdRange,
   difference: Difference,
 ) {
+  proved require are_tidy(changes) and are_latest(latest, changes)
+  proved require every change in changes { is_behind(change, vendors, difference.products.first) }
+
+  claim are_tidy(changes) and are_latest(latest, changes)
+  claim every change in changes { is_behind(change, vendors, difference.products.last + 1) }
+  claim is_added(old changes, changes, flag, vendors, difference)
+
   Difference { products, before, after } = difference
   if latest.get(products.first) is some(at)
       and Int(changes[at].devices.vendors.last) + 1 == vendors.first
@@ -98,4 +216,67 @@ fn add_change(
     devices = DeviceRange { vendors, products }
     changes.push(Change { flag, turns_on: sets(after), devices, before, after })
   }
+}
+
+// Claims are written in terms of these definitions, which the code never calls.
+
+pub spec fn is_on(decision: Decision?) -> Bool { decision is some(it) and it.is_set }
+
+// Whether the flag changes as stated, by just these decisions, for each device in the range, and
+// for none that's one product outside it.
+pub spec fn is_accurate_change(old_layers: [Layer], new_layers: [Layer], change: Change) -> Bool {
+  DeviceRange { vendors, products } = change.devices
+  change.turns_on == is_on(change.after)
+    and change.turns_on != is_on(change.before)
+    and every device: Device {
+      if vendors.first <= device.vendor <= vendors.last
+          and products.first - 1 <= device.product <= products.last + 1 {
+        covers(change.devices, device)
+          == (is_decided(old_layers, device, change.flag, change.before)
+            and is_decided(new_layers, device, change.flag, change.after))
+      }
+    }
+}
+
+// Whether some change covers each device for which this flag changes.
+pub spec fn has_changes_to(
+  old_layers: [Layer],
+  new_layers: [Layer],
+  changes: [Change],
+  flag: Flag,
+) -> Bool {
+  every device: Device {
+    if is_set_under(old_layers, device, flag) != is_set_under(new_layers, device, flag) {
+      any change in changes { change.flag == flag and covers(change.devices, device) }
+    }
+  }
+}
+
+pub spec fn is_set_under(layers: [Layer], device: Device, flag: Flag) -> Bool {
+  any decision: Decision {
+    decision.is_set and is_decided(layers, device, flag, decision)
+  }
+}
+
+// Whether the changes are in order, and no two to one flag overlap or could be joined.
+pub spec fn are_in_order(changes: [Change]) -> Bool {
+  every j in 0..changes.size {
+    every i in 0..j {
+      changes[i].flag < changes[j].flag
+        or (changes[i].flag == changes[j].flag and is_apart_and_before(changes[i], changes[j]))
+    }
+  }
+}
+
+pub spec fn is_apart_and_before(a: Change, b: Change) -> Bool {
+  (a.devices.vendors.first < b.devices.vendors.first
+      or (a.devices.vendors.first == b.devices.vendors.first
+        and a.devices.products.first < b.devices.products.first))
+    and (a.devices.vendors.last < b.devices.vendors.first
+      or a.devices.products.last < b.devices.products.first
+      or b.devices.products.last < a.devices.products.first)
+    and not (a.devices.vendors.last + 1 == b.devices.vendors.first
+      and a.devices.products == b.devices.products
+      and a.before == b.before
+      and a.after == b.after)
 }

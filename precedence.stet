@@ -111,6 +111,20 @@ pub spec fn prevails(layers: [Layer], decision: Decision, layer: Int, rule: Int)
   if deciding != other { deciding < other } else { decision.rule >= rule }
 }
 
+// Whether this is what precedence makes of one flag for a device. It's none if no matching rule
+// names the flag.
+pub spec fn is_decided(layers: [Layer], device: Device, flag: Flag, decision: Decision?) -> Bool {
+  (if decision is some(it) { is_traced(layers, device, flag, it) })
+    and every layer in 0..layers.size {
+      every rule in 0..layers[layer].rules.size {
+        if covers(layers[layer].rules[rule].devices, device)
+            and layers[layer].rules[rule].flags.has(flag) {
+          decision is some(it) and prevails(layers, it, layer, rule)
+        }
+      }
+    }
+}
+
 // Whether the decisions are right for the rules that come before this one.
 spec fn is_decided_up_to(
   layers: [Layer],

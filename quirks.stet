@@ -7,5 +7,6 @@ must be proved
 must not panic
 must terminate
 
-part devices, layers, precedence, lint, grammar, faults, parsing, reports, proofs/line_endings
+part devices, layers, precedence, lint, grammar, faults, parsing, reports
 part bids, runs, sweep, changes, overridden, comparison
+part proofs/line_endings, proofs/bids, proofs/runs, proofs/sweep, proofs/changes

@@ -14,11 +14,14 @@ type Sweep {
 
   // The current vendor's runs. They're the same for each vendor from there to `last_vendor`.
   runs: List<Run> = [],
+  vendor: Id = 0,
   last_vendor: Id = 0,
 }
 
 // Starts at vendor 0.
 fn Sweep.new(bids: [Bid]) -> Sweep {
+  claim result.bids == bids and result.vendor == 0 and result.is_valid()
+
   var by_vendor = List.filled_by(bids.size, position => Size(position))
   by_vendor.sort_by_int(position => bids[position].devices.vendors.first)
   var sweep = Sweep { bids, by_vendor }
@@ -28,12 +31,23 @@ fn Sweep.new(bids: [Bid]) -> Sweep {
 
 // Moves forward to a vendor.
 fn Sweep.move_to(edit self, vendor: Id) {
+  proved require @is_valid() and vendor >= @vendor
+
+  claim @bids == old @bids and @is_valid() and @vendor <= vendor <= @last_vendor
+
   if vendor > @last_vendor { @stop_at(vendor) }
 }
 
 fn Sweep.stop_at(edit self, vendor: Id) {
+  proved require is_in_vendor_order(@bids, @by_vendor)
+  proved require are_passed(@bids, @by_vendor, @reached, @active, vendor)
+
+  claim @bids == old @bids and @is_valid() and @vendor == vendor
+
   bids = @bids
   while @reached < @by_vendor.size and bids[@by_vendor[@reached]].devices.vendors.first <= vendor {
+    invariant are_passed(bids, @by_vendor, @reached, @active, vendor)
+
     @active.push(@by_vendor[@reached])
     @reached += 1
   }
@@ -42,12 +56,23 @@ fn Sweep.stop_at(edit self, vendor: Id) {
   @active.sort_by(position => bids[position].devices.products.first)
   @runs = runs_of(bids, @active)
 
+  prove are_passed(bids, @by_vendor, @reached, @active, vendor)
+
+  @vendor = vendor
   @last_vendor = last_id
   if @reached < @by_vendor.size {
     @last_vendor = bids[@by_vendor[@reached]].devices.vendors.first - 1
   }
 
-  for position in @active {
+  spec limit = @last_vendor
+  for at, position in @active {
+    invariant vendor <= @last_vendor <= limit
+    invariant every done in 0..at { @last_vendor <= bids[@active[done]].devices.vendors.last }
+
     @last_vendor = min(@last_vendor, bids[position].devices.vendors.last)
+  }
+
+  prove every later: Id {
+    if vendor <= later <= @last_vendor { are_active(bids, @active, later) }
   }
 }
