@@ -9,4 +9,4 @@ must terminate
 
 part devices, layers, precedence, lint, grammar, faults, parsing, reports
 part bids, runs, sweep, changes, overridden, comparison
-part proofs/line_endings, proofs/bids, proofs/runs, proofs/sweep, proofs/changes
+part proofs/line_endings, proofs/bids, proofs/runs, proofs/sweep, proofs/changes, proofs/overridden

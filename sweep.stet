@@ -34,6 +34,7 @@ fn Sweep.move_to(edit self, vendor: Id) {
   proved require @is_valid() and vendor >= @vendor
 
   claim @bids == old @bids and @is_valid() and @vendor <= vendor <= @last_vendor
+  claim if vendor > old @last_vendor { @vendor == vendor }
 
   if vendor > @last_vendor { @stop_at(vendor) }
 }
