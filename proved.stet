@@ -5,7 +5,8 @@
 must be proved
 
 import ./quirks {
-  Device, DeviceRange, Flag, Layer, Rule, breadth, covers, lint, lint_report, resolve,
+  Change, Decision, Device, DeviceRange, Flag, Layer, Rule, breadth, compare, covers, is_decided,
+  lint, lint_report, resolve,
 }
 
 spec fn has_a_say(rule: Rule, device: Device, flag: Flag) -> Bool {
@@ -98,6 +99,108 @@ pub proof fn an_exception_is_never_buried(
     and not (decision.layer == layer and decision.rule == general)
 
   inside_is_narrower(inner, outer)
+}
+
+// A comparison never disagrees with asking about a device.
+pub proof fn a_comparison_agrees_with_the_answers(
+  old_layers: [Layer],
+  new_layers: [Layer],
+  device: Device,
+  flag: Flag,
+) {
+  claim if compare(old_layers, new_layers) returns comparison
+      and resolve(old_layers, device) returns before
+      and resolve(new_layers, device) returns after {
+    changes = comparison.changes
+    (before.is_set(flag) != after.is_set(flag)) == changes.any(it => is_about(it, device, flag))
+      and every at, change in changes {
+        if is_about(change, device, flag) {
+          change.turns_on == after.is_set(flag)
+            and change.before == before.decisions.get(flag)
+            and change.after == after.decisions.get(flag)
+            and every other in 0..at { not is_about(changes[other], device, flag) }
+        }
+      }
+  }
+
+  only_the_answer_is_decided(old_layers, device, flag)
+  only_the_answer_is_decided(new_layers, device, flag)
+}
+
+// A new flag is listed as never decided by its rule exactly when no answer traces it to that rule.
+pub proof fn a_fix_never_gets_nowhere_unseen(
+  old_layers: [Layer],
+  new_layers: [Layer],
+  layer: Size,
+  rule: Size,
+  flag: Flag,
+) {
+  require layer < new_layers.size and rule < new_layers[layer].rules.size
+
+  fix = new_layers[layer].rules[rule]
+
+  require fix.flags.has(flag)
+  require every old_layer in old_layers {
+    old_layer.name != new_layers[layer].name or every old_rule in old_layer.rules {
+      old_rule.devices != fix.devices or old_rule.flags.get(flag) != fix.flags.get(flag)
+    }
+  }
+
+  require every device: Device { resolve(new_layers, device) returns _ }
+
+  claim if compare(old_layers, new_layers) returns comparison {
+    comparison.overridden.any(it => it.layer == layer and it.rule == rule and it.flags.has(flag))
+      == every device: Device {
+        not (resolve(new_layers, device).decisions.get(flag) is some(it)
+          and it.layer == layer
+          and it.rule == rule)
+      }
+  }
+
+  decision = Decision { is_set: fix.flags[flag], layer, rule }
+  prove every device: Device {
+    is_decided(new_layers, device, flag, decision)
+      == (resolve(new_layers, device).decisions.get(flag) is some(it)
+        and it.layer == layer
+        and it.rule == rule)
+  } by {
+    only_the_answer_is_decided(new_layers, device, flag)
+  }
+}
+
+// Comparing a stack with itself raises no false alarm.
+pub proof fn no_edit_means_no_changes(layers: [Layer]) {
+  claim if compare(layers, layers) returns comparison {
+    comparison.changes.is_empty()
+      and comparison.totals.is_empty()
+      and comparison.overridden.is_empty()
+  }
+
+  if compare(layers, layers) returns comparison {
+    if comparison.changes.first() is some(change) {
+      corner = Device {
+        vendor: change.devices.vendors.first,
+        product: change.devices.products.first,
+      }
+
+      prove is_decided(layers, corner, change.flag, change.before)
+        and is_decided(layers, corner, change.flag, change.after)
+    }
+
+    if comparison.overridden.first() is some(listed) { prove listed.flags.has(listed.flags[0]) }
+  }
+}
+
+spec fn is_about(change: Change, device: Device, flag: Flag) -> Bool {
+  change.flag == flag and covers(change.devices, device)
+}
+
+proof fn only_the_answer_is_decided(layers: [Layer], device: Device, flag: Flag) {
+  claim if resolve(layers, device) returns answer {
+    is_decided(layers, device, flag, answer.decisions.get(flag)) and every decision: Decision? {
+      if is_decided(layers, device, flag, decision) { decision == answer.decisions.get(flag) }
+    }
+  }
 }
 
 spec fn is_strictly_inside(inner: DeviceRange, outer: DeviceRange) -> Bool {
