@@ -34,7 +34,6 @@ fn changes_between(old_layers: [Layer], new_layers: [Layer]) -> List<Change> {
     }
 
     invariant every done in 0..at { has_changes_to(old_layers, new_layers, changes, flags[done]) }
-    invariant are_in_order(changes)
 
     found = changes_to(flag, bids_for(old_bids, flag), bids_for(new_bids, flag))
     proof changes_hold(
@@ -46,10 +45,6 @@ fn changes_between(old_layers: [Layer], new_layers: [Layer]) -> List<Change> {
       flag,
     )
     changes.append(found)
-  }
-
-  prove every flag: Flag {
-    flags.has(flag) or has_changes_to(old_layers, new_layers, changes, flag)
   }
 
   changes
@@ -87,14 +82,11 @@ fn changes_to(flag: Flag, old_bids: [Bid], new_bids: [Bid]) -> List<Change> {
     invariant old_sweep.bids == old_bids
       and old_sweep.is_valid()
       and old_sweep.vendor <= first <= old_sweep.last_vendor
+
+    // The two sweeps move in step, so both have the runs of vendor `first`.
     invariant new_sweep.bids == new_bids
       and new_sweep.is_valid()
       and new_sweep.vendor <= first <= new_sweep.last_vendor
-    invariant every change in changes {
-      change.flag == flag
-        and is_sound(change, old_bids, new_bids)
-        and change.devices.vendors.last < first
-    }
 
     invariant are_found_up_to(changes, old_bids, new_bids, first)
     invariant are_tidy(changes) and are_latest(latest, changes)
@@ -126,8 +118,6 @@ fn changes_to(flag: Flag, old_bids: [Bid], new_bids: [Bid]) -> List<Change> {
         }
       }
 
-      invariant are_tidy(changes) and are_latest(latest, changes)
-
       add_change(edit changes, edit latest, flag, vendors, difference)
     }
 
@@ -150,8 +140,6 @@ fn differences(old_runs: [Run], new_runs: [Run]) -> List<Difference> {
   var old_at = 0, new_at = 0
   while old_at < old_runs.size and new_at < new_runs.size {
     decreases old_runs.size + new_runs.size - old_at - new_at
-    invariant 0 <= old_at <= old_runs.size and 0 <= new_at <= new_runs.size
-    invariant (old_at == old_runs.size) == (new_at == new_runs.size)
     invariant if old_at < old_runs.size {
       old_runs[old_at].products.first <= new_runs[new_at].products.last
         and new_runs[new_at].products.first <= old_runs[old_at].products.last

@@ -25,10 +25,6 @@ fn overridden_rules(old_layers: [Layer], new_layers: [Layer]) -> List<Overridden
 
   var found = List<Overridden>()
   for layer in 0..new_layers.size {
-    invariant every listed in found {
-      is_accurate_listing(old_layers, new_layers, listed) and listed.layer < layer
-    }
-
     invariant are_listed_up_to(old_layers, new_layers, found, layer, 0)
       and are_in_stack_order(found)
 
@@ -42,10 +38,6 @@ fn overridden_rules(old_layers: [Layer], new_layers: [Layer]) -> List<Overridden
         and are_in_stack_order(found)
 
       flags = overridden_flags(new_layers, layer, rule, old_settings, reachable)
-      prove every flag: Flag {
-        flags.has(flag) == gets_nowhere(old_layers, new_layers, layer, rule, flag)
-      }
-
       if not flags.is_empty() { found.push(Overridden { layer, rule, flags }) }
     }
   }
@@ -101,17 +93,7 @@ fn settings_in(layers: [Layer]) -> Set<Setting> {
   }
 
   var settings = Set<Setting>()
-  for at, layer in layers {
-    invariant every it: Setting {
-      settings.has(it) == any lower in 0..at {
-        layers[lower].name == it.layer_name
-          and gives(layers[lower].rules, it.devices, it.flag, it.is_set)
-      }
-    }
-
-    add_settings(edit settings, layer)
-  }
-
+  for layer in layers { add_settings(edit settings, layer) }
   settings
 }
 
@@ -122,14 +104,7 @@ fn add_settings(edit settings: Set<Setting>, layer: Layer) {
         or (it.layer_name == layer.name and gives(layer.rules, it.devices, it.flag, it.is_set)))
   }
 
-  for at, rule in layer.rules {
-    invariant every it: Setting {
-      settings.has(it)
-        == ((old settings).has(it)
-          or (it.layer_name == layer.name
-            and gives(layer.rules[..at], it.devices, it.flag, it.is_set)))
-    }
-
+  for rule in layer.rules {
     spec earlier = settings
     for flag, is_set in rule.flags {
       invariant every it: Setting {
@@ -198,7 +173,6 @@ fn winning_decisions(bids: [Bid]) -> Set<Decision> {
   var sweep = Sweep.new(bids)
   loop {
     decreases last_id - sweep.last_vendor
-    invariant sweep.bids == bids and sweep.is_valid()
     invariant every decision: Decision {
       winners.has(decision) == wins_before(bids, decision, sweep.vendor)
     }
@@ -211,11 +185,6 @@ fn winning_decisions(bids: [Bid]) -> Set<Decision> {
       }
 
       if run.decision is some(decision) { winners.add(decision) }
-    }
-
-    prove every decision: Decision {
-      winners.has(decision)
-        == (earlier.has(decision) or any run in sweep.runs { run.decision == decision })
     }
 
     proof runs_have_the_winners(sweep.runs, bids, sweep.vendor, sweep.last_vendor)

@@ -123,8 +123,9 @@ pub proof fn a_comparison_agrees_with_the_answers(
       }
   }
 
+  // The claims of `compare` cite what precedence allows, and that's just what each answer has.
   only_the_answer_is_decided(old_layers, device, flag)
-  only_the_answer_is_decided(new_layers, device, flag)
+  only_the_answer_is_decided(new_layers, device, flag)  // The same goes for the new stack.
 }
 
 // A new flag is listed as never decided by its rule exactly when no answer traces it to that rule.

@@ -29,16 +29,14 @@ fn runs_of(bids: [Bid], active: [Size]) -> List<Run> {
   var first: Id = 0
   loop {
     decreases last_id - first
+
+    // The products before `first` are done.
     invariant is_split_up_to(runs, first)
     invariant every vendor: Id {
       if are_active(bids, active, vendor) { agree(runs, bids, vendor) }
     }
 
-    invariant are_contenders(contenders.items(), bids, active, reached, first)
-
     while reached < active.size and bids[active[reached]].devices.products.first <= first {
-      invariant are_contenders(contenders.items(), bids, active, reached, first)
-
       contenders.push(active[reached], is_stronger)
       reached += 1
     }
@@ -61,7 +59,6 @@ fn runs_of(bids: [Bid], active: [Size]) -> List<Run> {
       last = min(last, bids[active[reached]].devices.products.first - 1)
     }
 
-    prove every position in contenders.items() { position <= contenders.items()[0] }
     prove every vendor: Id {
       if are_active(bids, active, vendor) {
         every product in first..=last { winner(bids, vendor, product) == decision }

@@ -47,8 +47,6 @@ fn Sweep.stop_at(edit self, vendor: Id) {
 
   bids = @bids
   while @reached < @by_vendor.size and bids[@by_vendor[@reached]].devices.vendors.first <= vendor {
-    invariant are_passed(bids, @by_vendor, @reached, @active, vendor)
-
     @active.push(@by_vendor[@reached])
     @reached += 1
   }

@@ -85,6 +85,4 @@ proof fn winner_decides(bids: [Bid], layers: [Layer], flag: Flag, device: Device
   require are_bids(bids, layers, flag)
 
   claim is_winner(bids, layers, flag, device)
-
-  prove is_decided(layers, device, flag, winner(bids, device.vendor, device.product))
 }

@@ -176,8 +176,6 @@ proof fn differences_hold(
           is_difference(difference, old_bids, new_bids, vendor)
         }
       }
-    } by {
-      overlap_is_difference(difference, old_runs, new_runs, i, j, old_bids, new_bids, vendor)
     }
   }
 
@@ -188,45 +186,6 @@ proof fn differences_hold(
   } by {
     some_run_holds(old_runs, last_id + 1, product)
     some_run_holds(new_runs, last_id + 1, product)
-  }
-}
-
-proof fn overlap_is_difference(
-  difference: Difference,
-  old_runs: [Run],
-  new_runs: [Run],
-  i: Int,
-  j: Int,
-  old_bids: [Bid],
-  new_bids: [Bid],
-  vendor: Int,
-) {
-  require is_split_up_to(old_runs, last_id + 1) and agree(old_runs, old_bids, vendor)
-  require is_split_up_to(new_runs, last_id + 1) and agree(new_runs, new_bids, vendor)
-  require 0 <= i < old_runs.size and 0 <= j < new_runs.size
-
-  claim if is_overlap(difference, old_runs[i], new_runs[j]) {
-    is_difference(difference, old_bids, new_bids, vendor)
-  }
-
-  prove winner(old_bids, vendor, -1) is none and winner(new_bids, vendor, -1) is none
-  prove winner(old_bids, vendor, last_id + 1) is none
-    and winner(new_bids, vendor, last_id + 1) is none
-
-  if i > 0 {
-    prove winner(old_bids, vendor, old_runs[i].products.first - 1) == old_runs[i - 1].decision
-  }
-
-  if j > 0 {
-    prove winner(new_bids, vendor, new_runs[j].products.first - 1) == new_runs[j - 1].decision
-  }
-
-  if i + 1 < old_runs.size {
-    prove winner(old_bids, vendor, old_runs[i].products.last + 1) == old_runs[i + 1].decision
-  }
-
-  if j + 1 < new_runs.size {
-    prove winner(new_bids, vendor, new_runs[j].products.last + 1) == new_runs[j + 1].decision
   }
 }
 
@@ -250,7 +209,7 @@ proof fn changes_hold(
     is_winner(old_bids, old_layers, flag, device) and is_winner(new_bids, new_layers, flag, device)
   } by {
     winner_decides(old_bids, old_layers, flag, device)
-    winner_decides(new_bids, new_layers, flag, device)
+    winner_decides(new_bids, new_layers, flag, device)  // The same goes for the new stack.
   }
 
   prove every change in changes {

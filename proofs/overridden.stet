@@ -18,12 +18,6 @@ proof fn runs_have_the_winners(runs: [Run], bids: [Bid], first: Id, last: Id) {
       == (wins_before(bids, decision, first) or any run in runs { run.decision == decision })
   }
 
-  prove every run in runs {
-    corner = Device { vendor: first, product: run.products.first }
-    winner(bids, corner.vendor, corner.product) == run.decision
-      and if run.decision is some(decision) { wins_before(bids, decision, last + 1) }
-  }
-
   prove every device: Device {
     if first <= device.vendor <= last {
       any run in runs { run.decision == winner(bids, device.vendor, device.product) }
@@ -40,6 +34,7 @@ proof fn winners_are_reachable(bids: [Bid], layers: [Layer], flag: Flag) {
     wins_before(bids, decision, last_id + 1) == is_reachable(layers, flag, decision)
   }
 
+  // A bid wins for a device just when precedence picks its rule.
   prove every device: Device { is_winner(bids, layers, flag, device) } by {
     winner_decides(bids, layers, flag, device)
   }
