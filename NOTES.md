@@ -1,7 +1,7 @@
 # Notes
 
 ## Open questions
-None.
+- How many wide rules, and how many flags on a rule, must a five-second comparison of 10,000 rules allow? The ticket says only that nearly all are for single devices. I took that as up to 1,000 wide rules with one flag on each rule, or 100 with five. With 100 nested wide rules and ten flags on every rule, it takes nearly six seconds. README.md has the timings.
 
 ## Rules that must always hold
 1. A rule only affects the devices in its ranges, and only the flags that it names.

@@ -1,5 +1,5 @@
 # quirks
-A Stet package that works out which hardware quirks apply to a device, from layers of rules, and finds the rules in a layer that contradict each other.
+A Stet package that works out which hardware quirks apply to a device, from layers of rules, finds the rules in a layer that contradict each other, and shows what a change to the layers would do.
 
 Add it to your program with `stet add PATH/TO/THIS/FOLDER local/quirks`, and then:
 
@@ -34,6 +34,8 @@ demo/main.stet is a longer example, with three layers beside it.
 | `explain(layers, device)` | The same, as lines of text. |
 | `lint(layer)` | Returns a `Conflict` for each pair of rules that share a device and disagree on a flag, with those devices and flags. |
 | `lint_report(layer)` | The same, as lines of text. |
+| `compare(old_layers, new_layers)` | Returns a `Comparison` of two stacks: its `changes`, each flag's `totals`, and the new rules that are `overridden`. Rules are given by position, as in an answer. |
+| `compare_report(old_layers, new_layers)` | The same, as lines of text. |
 
 The package reads no files itself. `resolve` looks at each rule once. For 100,000 rules it takes under a millisecond if few of them match, and 5 to 10 ms if they all do. `lint` looks at each pair, so ten times the rules take a hundred times as long or more: about 0.1 s for 10,000 rules and 15 s for 100,000. If they all overlap, 10,000 take over a second.
 
@@ -50,6 +52,50 @@ A comment may hold any character but a vertical tab, a form feed, U+0085, U+2028
 ## Which rule decides
 Each flag is decided separately, among the rules that match the device and name that flag. The highest layer wins, then the rule that matches the fewest devices, and then the later rule.
 
+## Comparing two stacks
+Before you ship a layer or take new defaults, ask which devices would behave differently:
+
+```stet
+import local/quirks { Layer }
+
+fn main() {
+  defaults = Layer.parse("defaults", "0bda:0100-01ff +fix_capacity +uas\n0bda:0180 -fix_capacity")
+  distribution = Layer.parse("distribution", "0bda:0150 +uas")
+  site = Layer.parse("site", "0bda:0000-0158 -uas\n0bda:0170-020f +fix_capacity")
+
+  for line in quirks.compare_report([defaults], [defaults, distribution, site]) {
+    Console.print(line)
+  }
+}
+```
+```
+fix_capacity turns on for 0bda:0180: was cleared by defaults line 2 (0bda:0180), now set by site line 2 (0bda:0170-020f)
+fix_capacity turns on for 0bda:0200-020f: had no rule, now set by site line 2 (0bda:0170-020f)
+fix_capacity in all: 17 on, 0 off
+uas turns off for 0bda:0100-0158: was set by defaults line 1 (0bda:0100-01ff), now cleared by site line 1 (0bda:0000-0158)
+uas in all: 0 on, 89 off
+distribution line 1 (0bda:0150) never decides uas
+```
+
+A flag changes for a device if it's set under one stack and not under the other. A cleared flag and one with no rule both count as not set, and nothing changes if only the deciding rule differs.
+
+The last lines are for rules with a new flag that they decide for no device at all. A rule's flag is new unless the old stack has a rule with the same ranges that gives it the same value, in a layer of the same name. With no changes and no such rules, the report is empty.
+
+These times are for `compare_report` on two stacks of the same size, which have almost no device's rule in common. A wide rule here spans thousands of vendors, and names every flag.
+
+| Each stack | Time |
+|-|-|
+| 10,000 rules for single devices, of one vendor or of 10,000 | 0.03 s |
+| The same with 50 flags on each rule, so that the report has a million lines | 1.4 s |
+| 9,900 for single devices of one vendor, and 100 wide rules | 0.04 s |
+| 9,900 for single devices of as many vendors, and 100 wide rules | 0.3 to 0.6 s |
+| The same with 5 flags on each rule, or with 10 | up to 2.7 s, or 5.7 s |
+| 9,000 for single devices of as many vendors, and 1,000 wide rules | 2 to 4.6 s |
+| A million for single devices, and 10 wide rules | 6 s, and 1.1 GB |
+| 10,000 wide rules that all overlap | 27 s |
+
+How wide a range is doesn't matter. For each flag, a comparison stops at every vendor where one of that flag's rules begins or ends, and goes through those of its rules that match that vendor. So it's slow when many rules for one flag each span many such stops, and each further flag on those rules costs as much again. Wide rules that cross can also make a long report, since 1,000 each way can give a million changes.
+
 ## What's proved
 For any layers, and all identifier ranges:
 - The overlap of two ranges is exactly the devices that are in both.
@@ -62,6 +108,16 @@ For any layers, and all identifier ranges:
 - A general rule never beats an exception that's strictly inside it, in the same layer.
 - In a layer that passes the lint, every rule gets its way unless a higher layer overrides it.
 - If `lint_report` is empty, no two rules in the layer disagree about any device.
+
+For any two stacks:
+- Wherever a flag changes, exactly one of `compare`'s changes covers that device and flag. It has the right direction, and the two decisions that `resolve` gives. No change covers anything else.
+- No change could take in one more product for any of its vendors, and no two changes could be joined across vendors. They come in byte order of flag, then by first vendor, and then by first product.
+- Each flag that changes has one total, in the same order, which adds up the devices in its changes each way.
+- A rule's flag is listed as never decided exactly when it's new and no device's answer under the new stack traces it to that rule. Each such rule is listed once, in the stack's order, with those flags in byte order.
+- A stack compared with itself has no changes, totals or overridden rules.
+- `compare_report` has a line for each change, each flag's total right after its changes, and then a line for each overridden rule. Each line says what the data does, and there are no others.
+
+These proofs take the standard library's word that a sort asks only for the keys of the list's own items.
 
 For any text:
 - `Layer.parse` succeeds exactly when every line is blank, a comment or a well-formed rule, and no comment holds one of the five rare line breaks, as grammar.stet defines them. Otherwise its error names the layer and the first bad line.
@@ -77,5 +133,6 @@ No call panics or runs forever, though it can run out of memory.
 These are only tested:
 - Which problem is reported when a line has several, apart from the two cases above, and the rest of a message's wording.
 - Which spelling of a device or a range is printed: at least four digits, in lower case, and one identifier for a range of one.
+- How long a comparison takes.
 
 If you write an `IdRange { first, last }` in code, or assign to one of its ends, its order is checked at run time, and a backward one panics. `IdRange.between` returns none instead.

@@ -1,5 +1,6 @@
 // Works out which hardware quirks apply to a device, from layers of rules that each match a range
-// of vendor and product identifiers, and finds the rules in a layer that contradict each other.
+// of vendor and product identifiers, finds the rules in a layer that contradict each other, and
+// shows what a change to the layers would do.
 
 pub module
 
