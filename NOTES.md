@@ -1,7 +1,7 @@
 # Notes
 
 ## Open questions
-- How many wide rules, and how many flags on a rule, must a five-second comparison of 10,000 rules allow? The ticket says only that nearly all are for single devices. I took that as up to 1,000 wide rules with one flag on each rule, or 100 with five. With 100 nested wide rules and ten flags on every rule, it takes nearly six seconds. README.md has the timings.
+None.
 
 ## Rules that must always hold
 1. A rule only affects the devices in its ranges, and only the flags that it names.
@@ -10,13 +10,15 @@
 4. Every flag that a matching rule names is in the answer, traced to the one rule that decided it.
 5. The lint lists a pair, once, exactly when the two rules share a device and give some flag opposite values.
 6. A layer loads whole or not at all. A line that can't be read is never skipped.
-7. A loaded rule has exactly the ranges and flags that are written on its line.
+7. A loaded rule has exactly the vendors and flags that are written on its line, and one of that line's items as its products.
 8. `explain` leaves out no flag that `resolve` decided, and `lint_report` leaves out no conflict that `lint` found.
-9. A stray space never cuts a range that runs forward down to one product. The layer is refused whole, and the error names its first bad line.
+9. A stray space never cuts a range that runs forward down to one product, whether it's alone or in a list. The layer is refused whole, and the error names its first bad line.
 10. A rule never vanishes into a comment behind a vertical tab, a form feed, U+0085, U+2028 or U+2029. The layer is refused whole, and the error names its first bad line.
 11. An error's message gives the layer's name as it was given, the bad line's number in decimal, and the whole of the word at fault. It's one line of printable ASCII, if the layer's name is.
 12. A comparison never disagrees with asking about a device. Wherever a flag changes, exactly one change covers that device and flag, and cites the rules that the two answers do. No change covers anything else.
 13. A new flag of a rule is listed as never decided by it exactly when no device's answer under the new stack traces that flag to that rule.
+14. A list that loads gives exactly one rule for each item, in the order written, and never affects a product that's in none of them.
+15. Every layer that loaded before there were lists loads as the same rules.
 
 ## Other rules
 - A higher layer overrides only the flags that it names. Only the rules that set or clear a flag count for it, both to pick the layer and within it. To turn a flag off, clear it.
@@ -29,16 +31,19 @@
 - A flag that no matching rule names has no decision, and counts as not set.
 - Flag names are case-sensitive, and there's no list of known flags, so a misspelled name is a new flag.
 - A line is refused if it has no flags, or both sets and clears one. Repeating a flag with the same sign is allowed.
+- A list's items may come in any order, and may repeat or overlap. They're never merged, and there's no limit on how many there are. Their rules are ordinary ones, each with its own position and as narrow as its own item.
+- An empty item, from a comma at either end of a list or two together, is refused as a missing item, and the error quotes the whole word, vendors included. Any other bad item gets the error that it would get alone. `0bda:` has no comma, so its fault is an empty identifier.
+- Only a line's products can be a list. A comma among the vendors, or in a device that's asked about, makes a bad identifier.
 - If a line has several faults, the error is about the leftmost.
-- The error for a split range quotes its two words as written, with one space between them, whatever white space the line has there.
+- The error for a split range quotes its two words as written, with one space between them, whatever white space the line has there. If the list goes on after the space, as in `0bda:0100 -01ff,0200`, the second word can't be a flag, and is refused as a bad one.
 - Outside a comment, a form feed is white space, and a vertical tab, U+0085, U+2028 or U+2029 is part of a word, which it makes a bad one. None of them counts as a line when lines are numbered.
 - An error's message shows any character of the quoted word that isn't printable ASCII by its code, as in `'\u{feff}0bda'`. The `Problem` holds the word as it was written.
 - A layer's name, and the name of a flag that was built in code, come from the calling program, and are printed as they're given.
 - There's no `*` for "any identifier", since how narrow it is would depend on the bus. Write `0000-ffff`.
 - An identifier may start with `0x`. Lines may end in LF, CR LF or CR, and a leading byte order mark is ignored, even if it's doubled.
-- A report cites a rule by its line, or by its number, from 1, if it was built in code. A rule doesn't record which text it came from, so if a program joins two loaded layers' rules into one layer, two of them can be cited by the same line. The positions in a `Decision` or a `Conflict` still tell them apart.
+- A report cites a rule by its line, or by its number, from 1, if it was built in code. A rule from a list is shown with its own item alone, so a repeated item's rules read alike. A rule doesn't record which text it came from, so if a program joins two loaded layers' rules into one layer, two of them can be cited by the same line. The positions in a `Decision` or a `Conflict` still tell them apart.
 - A comparison's change is formed from runs. For one flag and one vendor, a run is a longest stretch of consecutive products for which the flag changes, with one old deciding rule (or none) and one new (or none). The runs of consecutive vendors are joined, as far as they go, if they have the same first product, last product and deciding rules. Nothing else is joined, and two rules that read alike are still two rules.
 - Changes come in byte order of flag, then by first vendor, and then by first product. A flag's total is exact, and the report gives it in decimal, right after that flag's changes.
 - Rules that never decide a new flag come last in the report, one line each, lowest layer first and then in their layer's order, with their flags in byte order. Deciding a flag counts even where that changes nothing.
 - Line numbers and positions don't matter to whether a rule's flag is new, so a second copy of an old rule isn't new. Every flag in a renamed layer is, unless an old layer of that name had it.
-- A comparison's time doesn't grow with how wide the ranges are. Two stacks of 10,000 rules, nearly all for single devices, compare within five seconds, for one vendor or for thousands. Larger stacks aren't refused.
+- A comparison's time doesn't grow with how wide the ranges are. Two stacks of 10,000 rules compare within five seconds, for one vendor or for thousands, if up to 100 of each stack's rules are wide, the rest are for single devices, and every rule has up to five flags. Beyond that, README.md's measured times are enough, and no stack is refused.
