@@ -21,9 +21,20 @@ pub spec fn is_fault_in_range(word: [u8], problem: Problem) -> Bool {
   }
 }
 
+// Only a list's first bad item is blamed. An empty one is missing, if there's a comma beside it.
+pub spec fn is_fault_in_items(word: [u8], problem: Problem) -> Bool {
+  items = items_in(word)
+  at = items.find_where(item => ends_in(item) is none) else return false
+  if items[at].size == 0 and items.size > 1 {
+    problem is :missing_item(quoted) and quoted == word
+  } else {
+    is_fault_in_range(items[at], problem)
+  }
+}
+
 pub spec fn is_fault_in_devices(word: [u8], problem: Problem) -> Bool {
   colon = word.find(':') else return problem is :bad_devices(quoted) and quoted == word
-  is_fault_in_range(word[..colon], problem) or is_fault_in_range(word[colon + 1..], problem)
+  is_fault_in_range(word[..colon], problem) or is_fault_in_items(word, problem)
 }
 
 pub spec fn is_fault_in_flags(words: [[u8]], problem: Problem) -> Bool {
@@ -71,6 +82,7 @@ pub spec fn blamed_by(problem: Problem) -> [Char]? {
       | :bad_devices(word)
       | :bad_id(word)
       | :backward_range(word)
+      | :missing_item(word)
       | :split_range(word)
       | :bad_flag(word)
       | :set_and_cleared(word) => word.chars.remaining()

@@ -35,12 +35,26 @@ pub spec fn spells_range(word: [u8], range: IdRange) -> Bool {
   ends_in(word) is some((first, last)) and range.first == first and range.last == last
 }
 
+// The items in the list of products that follows the colon. Without a comma, there's just one.
+pub spec fn items_in(word: [u8]) -> [[u8]] {
+  if word.find(':') is some(colon) { word[colon + 1..].parts(',') } else { [] }
+}
+
 pub spec fn is_devices(word: [u8]) -> Bool {
   word.find(':') is some(colon)
     and ends_in(word[..colon]) is not none
-    and ends_in(word[colon + 1..]) is not none
+    and every item in items_in(word) { ends_in(item) is not none }
 }
 
+// Whether these devices are the word's vendors, with the products of its item at this position.
+pub spec fn spells_item(word: [u8], at: Int, devices: DeviceRange) -> Bool {
+  word.find(':') is some(colon)
+    and spells_range(word[..colon], devices.vendors)
+    and 0 <= at < items_in(word).size
+    and spells_range(items_in(word)[at], devices.products)
+}
+
+// Whether the word is just this one range of devices, as a report prints it.
 pub spec fn spells_devices(word: [u8], devices: DeviceRange) -> Bool {
   word.find(':') is some(colon)
     and spells_range(word[..colon], devices.vendors)
@@ -70,7 +84,7 @@ pub spec fn spell_flags(words: [[u8]], flags: Map<Flag, Bool>) -> Bool {
   }
 }
 
-// Whether the first two words can be read both as devices and a flag, and as one range of devices.
+// Whether the first two words can be read both as devices and a flag, and closed up, as devices.
 pub spec fn begins_with_split_range(words: [[u8]]) -> Bool {
   words.size >= 2 and is_devices(words[0]) and is_flag(words[1]) and is_devices(words[0] + words[1])
 }
@@ -82,8 +96,15 @@ pub spec fn is_rule(words: [[u8]]) -> Bool {
     and not begins_with_split_range(words)
 }
 
-pub spec fn spell_rule(words: [[u8]], rule: Rule) -> Bool {
-  words.size > 0 and spells_devices(words[0], rule.devices) and spell_flags(words[1..], rule.flags)
+// Whether this is the rule that the words give for their item at this position.
+pub spec fn spell_rule(words: [[u8]], at: Int, rule: Rule) -> Bool {
+  words.size > 0 and spells_item(words[0], at, rule.devices) and spell_flags(words[1..], rule.flags)
+}
+
+// Whether there's exactly one rule for each item, in the order written. A blank line has no items.
+pub spec fn spell_rules(words: [[u8]], rules: [Rule]) -> Bool {
+  rules.size == (if words.size == 0 { 0 } else { items_in(words[0]).size })
+    and every at, rule in rules { spell_rule(words, at, rule) }
 }
 
 // A layer's lines. A byte order mark is dropped, even if a tool has added a second.
@@ -128,24 +149,24 @@ pub spec fn is_first_unreadable(lines: [[u8]], line: Int) -> Bool {
     and every at in 0..line - 1 { is_readable(lines[at]) }
 }
 
-// Whether each of the lines up to the end given is blank, or is cited by one of the rules.
+// Whether each of the lines up to the end given is cited by exactly the rules that it spells.
 pub spec fn has_each_line(lines: [[u8]], rules: [Rule], end: Int) -> Bool {
   every at in 0..end {
-    is_blank(lines[at]) or any rule in rules { rule.line == some(at + 1) }
+    spell_rules(words_in(lines[at]), rules.filter(rule => rule.line == some(at + 1)))
   }
 }
 
-// Whether a rule is just what's written on the line that it cites.
+// Whether a rule is just what's written for one of the items on the line that it cites.
 pub spec fn is_as_written(lines: [[u8]], rule: Rule) -> Bool {
   rule.line is some(line)
     and 1 <= line <= lines.size
-    and spell_rule(words_in(lines[line - 1]), rule)
+    and any at: Int { spell_rule(words_in(lines[line - 1]), at, rule) }
 }
 
 pub spec fn is_in_line_order(rules: [Rule]) -> Bool {
   every i in 0..rules.size {
     every j in 0..i {
-      rules[j].line is some(earlier) and rules[i].line is some(later) and earlier < later
+      rules[j].line is some(earlier) and rules[i].line is some(later) and earlier <= later
     }
   }
 }

@@ -1,6 +1,7 @@
-// Reads a layer from text, which has a rule on each line:
+// Reads a layer from text, where a line gives a rule for each item in its list of products:
 //
-//     0bda:0100-01ff  +fix_capacity -uas  # A comment.
+//     0bda:0100-01ff            +fix_capacity -uas  # A comment.
+//     0bda:0129,0139,0150-015f  +no_lpm
 
 part of quirks
 
@@ -12,6 +13,7 @@ pub type Problem =
   | bad_devices(Text)
   | bad_id(Text)
   | backward_range(Text)
+  | missing_item(Text)
   | split_range(Text)
   | no_flags
   | bad_flag(Text)
@@ -39,6 +41,7 @@ Problem is Shown {
         "expected VENDORS:PRODUCTS, as in 0bda:0100-01ff, but found {in_quotes(word)}"
       :bad_id(word) => "{in_quotes(word)} isn't a hexadecimal identifier from 0 to ffffffff"
       :backward_range(word) => "the range {in_quotes(word)} ends before it starts"
+      :missing_item(word) => "an item is missing from the list of products in {in_quotes(word)}"
       :split_range(words) => "{in_quotes(words)} may be a range with a space in it; close it up, or write the product as a range of one"
       :no_flags => "the rule doesn't set or clear any flag"
       :bad_flag(word) => "expected +flag or -flag, but found {in_quotes(word)}"
@@ -107,7 +110,7 @@ pub fn Layer.parse(name: Str, text: Str) -> Layer fails ParseError {
     words = content.words().list()
     line = index + 1
     {
-      if not words.is_empty() { rules.push(parse_rule(words, line)) }
+      if not words.is_empty() { add_rules(edit rules, words, line) }
       if comment is some(remark) { check_comment(remark) }
     } catch problem {
       fail ParseError { layer: name, line, problem }
@@ -142,19 +145,32 @@ fn check_comment(comment: Str) fails Problem {
   }
 }
 
-fn parse_rule(words: [Str], line: Int) -> Rule fails Problem {
+// Adds a line's rules, one for each item.
+fn add_rules(edit rules: List<Rule>, words: [Str], line: Int) fails Problem {
   require not words.is_empty()
 
+  spec start = old rules.size
+
   claim succeeds == is_rule(words)
-  claim if succeeds { spell_rule(words, result) and result.line == line }
+  claim if succeeds {
+    rules.size >= start
+      and identical(rules[..start], old rules)
+      and spell_rules(words, rules[start..])
+      and every rule in rules[start..] { rule.line == line }
+  }
+
   claim if fails problem { is_fault_in_rule(words, problem) }
 
-  devices = parse_devices(words[0])
+  ranges = parse_devices(words[0])
   if words.size >= 2 and is_split_range(words[0], words[1]) {
     fail :split_range("{words[0]} {words[1]}")
   }
 
-  Rule { devices, flags: parse_flags(words[1..]), line }
+  // The last rule takes the flags themselves, so a line with one item copies nothing.
+  flags = parse_flags(words[1..])
+  last = ranges.size - 1
+  for devices in ranges[..last] { rules.push(Rule { devices, flags, line }) }
+  rules.push(Rule { devices: ranges[last], flags, line })
 }
 
 // "0bda:0100 -01ff" would otherwise load as one product, with a flag named 01ff cleared.
@@ -163,18 +179,31 @@ fn is_split_range(devices: Str, next: Str) -> Bool {
     result == (is_flag(next) and is_devices(devices.bytes + next.bytes))
   }
 
-  if not next.starts_with("-") { return false }
+  if not next.starts_with("-") or next.has(',') { return false }
   _ = parse_devices("{devices}{next}") catch _ { return false }
   true
 }
 
-fn parse_devices(word: Str) -> DeviceRange fails Problem {
+// Returns a range of devices for each item in the list of products.
+fn parse_devices(word: Str) -> List<DeviceRange> fails Problem {
   claim succeeds == is_devices(word)
-  claim if succeeds { spells_devices(word, result) }
+  claim if succeeds {
+    result.size == items_in(word).size
+      and every at, devices in result { spells_item(word, at, devices) }
+  }
+
   claim if fails problem { is_fault_in_devices(word, problem) }
 
-  (vendors, some(products)) = word.cut(':') else fail :bad_devices(word)
-  DeviceRange { vendors: parse_range(vendors), products: parse_range(products) }
+  (vendor_text, some(list)) = word.cut(':') else fail :bad_devices(word)
+  vendors = parse_range(vendor_text)
+  var ranges = List<DeviceRange>()
+  for item in list.split(',') {
+    // With no comma, an empty item is just an empty identifier.
+    if item.is_empty() and not list.is_empty() { fail :missing_item(word) }
+    ranges.push(DeviceRange { vendors, products: parse_range(item) })
+  }
+
+  ranges
 }
 
 fn parse_range(word: Str) -> IdRange fails Problem {

@@ -36,6 +36,7 @@ const bad_lines: List<(Text, Problem)> = [
   ("100000000:1 +a", :bad_id("100000000")),
   ("1:10000000000000001 +a", :bad_id("10000000000000001")),
   ("1:5-4 +a", :backward_range("5-4")),
+  ("1:4,,5 +a", :missing_item("1:4,,5")),
   ("1:4 -5 +a", :split_range("1:4 -5")),
   ("1:1 # +a", :no_flags),
   ("1:1 a", :bad_flag("a")),
@@ -111,6 +112,7 @@ test "every message quotes each character as itself or by its code" (before: Cha
     :bad_devices(word),
     :bad_id(word),
     :backward_range(word),
+    :missing_item(word),
     :split_range(word),
     :bad_flag(word),
     :set_and_cleared(word),
@@ -320,4 +322,86 @@ test "a message quotes the whole word, however long it is" {
   word = each("+long_reset_delay_after_resume,+uas", "+{"long_".repeat(2000)},")
   expect message_for("0bda:0158 {word}")
     == "site line 1: expected +flag or -flag, but found '{word}'"
+}
+
+fn bad_id_message(word: Str) -> Text {
+  "'{word}' isn't a hexadecimal identifier from 0 to ffffffff"
+}
+
+test "a list gives a rule for each item, in the order written" {
+  text = "# Card readers\n0bda:0139,0x129,0150-015F +fix_capacity -uas # Three families"
+  items: List<(Id, Id)> = [(0x139, 0x139), (0x129, 0x129), (0x150, 0x15f)]
+  flags: List<(Text, Bool)> = [("fix_capacity", true), ("uas", false)]
+  expect Layer.parse("site", text).rules
+    == items.map(products => Rule { ..rule_of((0xbda, 0xbda), products, flags), line: 2 })
+}
+
+test "any list loads as its items would on lines of their own" (
+  vendors: IdRange,
+  first: IdRange,
+  rest: [IdRange],
+) {
+  items = each([first] + rest, [first] + rest + [first]).map(item => "{item}")
+  apart = Layer.parse("site", items.map(item => "{vendors}:{item} +a -b").join("\n")).rules
+  together = Layer.parse("site", "1:1 +x\n{vendors}:{items.join(",")} +a -b\n2:2 +y").rules
+  expect together.map(rule => rule.line else 0) == [1] + List.filled(items.size, 2) + [3]
+  expect together[1..items.size + 1] == apart.map(rule => Rule { ..rule, line: 2 })
+}
+
+test "an empty item is refused as missing, and the message quotes the whole word" {
+  (line, word) = each(
+    ("0bda:0129,,0139 +uas", "0bda:0129,,0139"),
+    ("0bda:,0129 +uas", "0bda:,0129"),
+    ("0bda:0129, 0139 +uas", "0bda:0129,"),
+    ("0bda:0129,# 0139 +uas", "0bda:0129,"),
+    ("1b21-1b22:, +uas", "1b21-1b22:,"),
+    // These have a second fault, further right.
+    ("0bda:0129,,01g0 +uas", "0bda:0129,,01g0"),
+    ("0bda:0129,", "0bda:0129,"),
+  )
+
+  expect message_for("1:1 +fine\n{line}")
+    == "site line 2: an item is missing from the list of products in '{word}'"
+}
+
+test "any other bad item gets the message that it would get alone" {
+  item = each("01g0", "015f-0150", "0150-", "-0150", "1-2-3", "0x", "100000000", "0bdb:0158", "*")
+  list = each("{item},0139", "0129,{item}", "0129,{item},,0139,g")
+  alone = message_for("0bda:{item} +uas") else panic("the item is bad")
+  expect message_for("0bda:{list} +uas") == alone
+}
+
+test "the leftmost of a list's faults is the one that's reported" {
+  expect message_for("0bda:0129,015f-0150,01g0 +uas")
+    == "site line 1: the range '015f-0150' ends before it starts"
+
+  expect message_for("0bda:01g0,,0139 +uas") == "site line 1: {bad_id_message("01g0")}"
+  expect refusal("2-1:,0139 +uas")?.problem == :backward_range("2-1")
+}
+
+test "vendors can't be a list, and nor can a device" {
+  expect message_for("0bda,0bdb:0158 +uas") == "site line 1: {bad_id_message("0bda,0bdb")}"
+  expect refusal("0bda,:0158 +uas")?.problem == :bad_id("0bda,")
+  expect Device.parse("0bda:0129,0139") fails problem and "{problem}" == bad_id_message("0129,0139")
+}
+
+test "a stray space in a list's last range is refused as a split range" {
+  expect refusal("0bda:0129,0150 -015f +uas")?.problem == :split_range("0bda:0129,0150 -015f")
+  expect refusal("0bda:8153,0158 -cdc")?.problem == :split_range("0bda:8153,0158 -cdc")
+
+  // The flag couldn't be the end of the last item.
+  list = each("0158,8153", "0129,0158-0158")
+  expect Layer.parse("site", "0bda:{list} -cdc").rules.map(rule => rule.flags.get("cdc"))
+    == [false, false]
+}
+
+test "the rest of a list after a space is a bad flag" {
+  expect refusal("0bda:0100 -01ff,0200 +uas")?.problem == :bad_flag("-01ff,0200")
+  expect refusal("0bda:0129 ,0139 +uas")?.problem == :bad_flag(",0139")
+}
+
+test "a space anywhere inside any list is refused" (devices: DeviceRange, rest: [IdRange; 2]) {
+  word = "{devices},{rest[0]},{rest[1]}"
+  expect Layer.parse("site", "{word} +uas").rules.size == 3
+  for at in 1..word.size { expect refusal("{word[..at]} {word[at..]} +uas")?.line == 1 }
 }

@@ -205,3 +205,61 @@ test "a comparison of 10,000 rules has a line for each change and each total" {
   expect report[200] == "q0 in all: 0 on, 200 off"
   expect compare_report([], [defaults]).size == 10_050
 }
+
+test "a list's rule is cited by its line, with its own item alone" {
+  site = layer_named("site", [
+    "# Card readers",
+    "0bda:0139,0x129,0150-015F +fix_capacity -uas # Three families",
+  ])
+
+  expect resolve([site], Device.parse("0bda:0130")).decisions.is_empty()
+  reader = Device.parse("0bda:0155")
+  expect resolve([site], reader).decisions.values().map(decision => decision.rule) == [2, 2]
+  expect explain([site], reader) == [
+    "fix_capacity is set by site line 2 (0bda:0150-015f)",
+    "uas is cleared by site line 2 (0bda:0150-015f)",
+  ]
+}
+
+fn uas_for(layer: Layer, device: Str) -> Decision? {
+  resolve([layer], Device.parse(device)).decisions.get("uas")
+}
+
+test "a list's rule is as narrow as its own item, and conflicts by itself" {
+  site = layer_named("site", ["0bda:0150,0200-02ff +uas", "0bda:0150-015f,0200-020f -uas"])
+  expect uas_for(site, "0bda:0150") == Decision { is_set: true, layer: 0, rule: 0 }
+  expect uas_for(site, "0bda:0151") == Decision { is_set: false, layer: 0, rule: 2 }
+  expect uas_for(site, "0bda:0200") == Decision { is_set: false, layer: 0, rule: 3 }
+  expect uas_for(site, "0bda:0210") == Decision { is_set: true, layer: 0, rule: 1 }
+  expect lint_report(site) == [
+    "site: line 1 (0bda:0150) and line 2 (0bda:0150-015f) disagree on uas for 0bda:0150",
+    "site: line 1 (0bda:0200-02ff) and line 2 (0bda:0200-020f) disagree on uas for 0bda:0200-020f",
+  ]
+}
+
+test "a comparison takes a list's items as separate rules" {
+  listed = layer_named("site", ["0001-0002:0010,0011 +uas"])
+  apart = layer_named("site", ["0001-0002:0010 +uas", "0001-0002:0011 +uas"])
+  expect compare_report([apart], [listed]).is_empty()
+  expect compare_report([], [listed]) == [
+    "uas turns on for 0001-0002:0010: had no rule, now set by site line 1 (0001-0002:0010)",
+    "uas turns on for 0001-0002:0011: had no rule, now set by site line 1 (0001-0002:0011)",
+    "uas in all: 4 on, 0 off",
+  ]
+}
+
+test "a repeated item is two rules, and the later one decides" {
+  site = layer_named("site", ["0bda:0150,0150 +uas"])
+  expect site.rules.size == 2
+  expect uas_for(site, "0bda:0150") == Decision { is_set: true, layer: 0, rule: 1 }
+  expect lint_report(site).is_empty()
+  expect compare_report([], [site]).last() == "site line 1 (0bda:0150) never decides uas"
+}
+
+test "a list of 10,000 products is 10,000 rules" {
+  products = List.filled_by(10_000, n => (2 * n).hex(4))
+  site = layer_named("site", ["0bda:{products.join(",")} +uas"])
+  expect site.rules.size == 10_000
+  expect uas_for(site, "0bda:4e1e") == Decision { is_set: true, layer: 0, rule: 9_999 }
+  expect resolve([site], Device.parse("0bda:4e1d")).decisions.is_empty()
+}
