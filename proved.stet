@@ -5,8 +5,9 @@
 must be proved
 
 import ./quirks {
-  Change, Decision, Device, DeviceRange, Flag, Layer, Rule, breadth, compare, covers, is_decided,
-  lint, lint_report, resolve,
+  is_devices, is_rule, items_in, spells_item, Change, Decision, Device, DeviceRange, Flag, Layer,
+  Rule, are_flags, breadth, comment_in, compare, covers, ends_in, is_blank, is_decided,
+  is_rare_line_break, lines_in, lint, lint_report, resolve, spell_flags, spells_devices, words_in,
 }
 
 spec fn has_a_say(rule: Rule, device: Device, flag: Flag) -> Bool {
@@ -190,6 +191,108 @@ pub proof fn no_edit_means_no_changes(layers: [Layer]) {
 
     if comparison.overridden.first() is some(listed) { prove listed.flags.has(listed.flags[0]) }
   }
+}
+
+// A device is never affected unless its product is in an item on the line that's cited for it.
+pub proof fn a_list_spares_other_products(name: Str, text: Str, device: Device, flag: Flag) {
+  claim if Layer.parse(name, text) returns layer
+      and resolve([layer], device).decisions.get(flag) is some(decision) {
+    layer.rules[decision.rule].line is some(line)
+      and words_in(lines_in(text)[line - 1])[0].cut(':').1 is some(list)
+      and any item in list.parts(',') {
+        ends_in(item) is some((first, last)) and first <= device.product <= last
+      }
+  }
+}
+
+// A layer that loaded before there were lists still does, as one rule for each line that holds one.
+pub proof fn an_old_layer_loads_as_it_did(name: Str, text: Str) {
+  lines = lines_in(text)
+
+  require every line in lines { was_readable(line) }
+
+  claim not (Layer.parse(name, text) fails _)
+  claim if Layer.parse(name, text) returns layer {
+    every at, line in lines {
+      rules = layer.rules.filter(rule => rule.line == some(at + 1))
+      words = words_in(line)
+      if is_blank(line) {
+        rules.size == 0
+      } else {
+        rules.size == 1
+          and spells_devices(words[0], rules[0].devices)
+          and spell_flags(words[1..], rules[0].flags)
+      }
+    }
+  }
+
+  prove every line in lines {
+    words = words_in(line)
+    if not is_blank(line) { is_rule(words) and items_in(words[0]).size == 1 }
+  } by {
+    if not is_blank(line) { an_old_rule_is_a_rule(words_in(line)) }
+  }
+
+  prove every line in lines {
+    every devices: DeviceRange {
+      if not is_blank(line) and spells_item(words_in(line)[0], 0, devices) {
+        spells_devices(words_in(line)[0], devices)
+      }
+    }
+  } by {
+    if not is_blank(line) { an_old_rule_is_a_rule(words_in(line)) }
+  }
+}
+
+// A range of devices that a report prints would load as just that range.
+pub proof fn a_printed_range_is_one_item(word: [u8], devices: DeviceRange) {
+  require spells_devices(word, devices)
+
+  claim items_in(word).size == 1 and spells_item(word, 0, devices)
+
+  if word.find(':') is some(colon) { a_range_has_no_comma(word[colon + 1..]) }
+}
+
+proof fn an_old_rule_is_a_rule(words: [[u8]]) {
+  require was_rule(words)
+
+  claim is_rule(words)
+  claim words[0].find(':') is some(colon) and items_in(words[0]) == [words[0][colon + 1..]]
+
+  if words[0].find(':') is some(colon) {
+    list = words[0][colon + 1..]
+    a_range_has_no_comma(list)
+    parts_one(list, ',')
+    prove not words[1].has(',')
+    prove (words[0] + words[1]).find(':') == some(colon)
+    prove (words[0] + words[1])[colon + 1..] == list + words[1]
+    parts_one(list + words[1], ',')
+  }
+}
+
+proof fn a_range_has_no_comma(word: [u8]) {
+  require ends_in(word) is not none
+
+  claim not word.has(',')
+}
+
+// The grammar as it was before there were lists.
+spec fn was_readable(line: [u8]) -> Bool {
+  (is_blank(line) or was_rule(words_in(line)))
+    and every code in comment_in(line) { not is_rare_line_break(code) }
+}
+
+spec fn was_rule(words: [[u8]]) -> Bool {
+  words.size >= 2
+    and was_devices(words[0])
+    and are_flags(words[1..])
+    and not was_devices(words[0] + words[1])
+}
+
+spec fn was_devices(word: [u8]) -> Bool {
+  word.find(':') is some(colon)
+    and ends_in(word[..colon]) is not none
+    and ends_in(word[colon + 1..]) is not none
 }
 
 spec fn is_about(change: Change, device: Device, flag: Flag) -> Bool {
