@@ -73,8 +73,8 @@ fn changes_to(flag: Flag, old_bids: [Bid], new_bids: [Bid]) -> List<Change> {
 
   var changes = List<Change>()
 
-  // For each first product, the position of the latest change that has it.
-  var latest = Map<Id, Size>()
+  // The positions of the changes that reach the vendor before `first`, in order of product.
+  var open = List<Size>()
   var old_sweep = Sweep.new(old_bids), new_sweep = Sweep.new(new_bids)
   var first: Id = 0
   loop {
@@ -89,7 +89,7 @@ fn changes_to(flag: Flag, old_bids: [Bid], new_bids: [Bid]) -> List<Change> {
       and new_sweep.vendor <= first <= new_sweep.last_vendor
 
     invariant are_found_up_to(changes, old_bids, new_bids, first)
-    invariant are_tidy(changes) and are_latest(latest, changes)
+    invariant are_tidy(changes) and are_open(open, changes, first)
 
     // Neither stack tells these vendors apart.
     vendors = IdRange { first, last: min(old_sweep.last_vendor, new_sweep.last_vendor) }
@@ -100,6 +100,8 @@ fn changes_to(flag: Flag, old_bids: [Bid], new_bids: [Bid]) -> List<Change> {
       differences_hold(found, old_sweep.runs, new_sweep.runs, old_bids, new_bids, vendor)
     }
 
+    var still_open = List<Size>(), passed: Size = 0
+    still_open.reserve(found.size)
     for at, difference in found {
       invariant every change in changes {
         change.flag == flag and is_sound(change, old_bids, new_bids)
@@ -118,8 +120,24 @@ fn changes_to(flag: Flag, old_bids: [Bid], new_bids: [Bid]) -> List<Change> {
         }
       }
 
-      add_change(edit changes, edit latest, flag, vendors, difference)
+      invariant are_open(open, changes, first) and are_open(still_open, changes, vendors.last + 1)
+      invariant passed <= open.size and every position in open[..passed] + still_open {
+        at > 0 and changes[position].devices.products.first <= found[at - 1].products.first
+      }
+
+      while passed < open.size
+          and changes[open[passed]].devices.products.first < difference.products.first {
+        invariant passed <= open.size and every position in open[..passed] {
+          changes[position].devices.products.first < difference.products.first
+        }
+
+        passed += 1
+      }
+
+      still_open.push(add_change(edit changes, open.get(passed), flag, vendors, difference))
     }
+
+    open = still_open
 
     if vendors.last == last_id { return changes }
     first = vendors.last + 1
@@ -137,6 +155,7 @@ fn differences(old_runs: [Run], new_runs: [Run]) -> List<Difference> {
   proof runs_are_ordered(old_runs, last_id + 1)
   proof runs_are_ordered(new_runs, last_id + 1)
   var found = List<Difference>()
+  found.reserve(old_runs.size + new_runs.size)
   var old_at = 0, new_at = 0
   while old_at < old_runs.size and new_at < new_runs.size {
     decreases old_runs.size + new_runs.size - old_at - new_at
@@ -177,32 +196,43 @@ fn sets(decision: Decision?) -> Bool {
 }
 
 // Records a difference, as part of the change that the vendor before had, if that was just the
-// same.
+// same. Only the one at `neighbor` could be. Returns the position of the change that now holds it.
 fn add_change(
   edit changes: List<Change>,
-  edit latest: Map<Id, Size>,
+  neighbor: Size?,
   flag: Flag,
   vendors: IdRange,
   difference: Difference,
-) {
-  proved require are_tidy(changes) and are_latest(latest, changes)
+) -> Size {
+  proved require are_tidy(changes) and if neighbor is some(at) { at < changes.size }
   proved require every change in changes { is_behind(change, vendors, difference.products.first) }
+  proved require every at, change in changes {
+    if change.devices.vendors.last + 1 == vendors.first
+        and change.devices.products == difference.products {
+      neighbor == some(at)
+    }
+  }
 
-  claim are_tidy(changes) and are_latest(latest, changes)
+  claim are_tidy(changes)
   claim every change in changes { is_behind(change, vendors, difference.products.last + 1) }
   claim is_added(old changes, changes, flag, vendors, difference)
+  claim result < changes.size and changes[result].devices.products == difference.products
+  claim every at, change in changes {
+    at == result or (at < old changes.size and change == (old changes)[at])
+  }
 
   Difference { products, before, after } = difference
-  if latest.get(products.first) is some(at)
+  if neighbor is some(at)
       and Int(changes[at].devices.vendors.last) + 1 == vendors.first
       and changes[at].devices.products == products
       and changes[at].before == before
       and changes[at].after == after {
     changes[at].devices.vendors.last = vendors.last
+    at
   } else {
-    latest[products.first] = changes.size
     devices = DeviceRange { vendors, products }
     changes.push(Change { flag, turns_on: sets(after), devices, before, after })
+    changes.size - 1
   }
 }
 

@@ -23,6 +23,7 @@ fn runs_of(bids: [Bid], active: [Size]) -> List<Run> {
   }
 
   var runs = List<Run>()
+  runs.reserve(2 * active.size + 1)
 
   // The bids in active[..reached] that may still match a product, with the strongest on top.
   var contenders = Heap<Size>(), reached: Size = 0

@@ -13,9 +13,13 @@ type Sweep {
   active: List<Size> = [],
 
   // The current vendor's runs. They're the same for each vendor from there to `last_vendor`.
-  runs: List<Run> = [],
+  runs: List<Run>,
   vendor: Id = 0,
   last_vendor: Id = 0,
+
+  // The same two lists at the stop before. They come back when a rule for one vendor ends.
+  earlier_active: List<Size> = [],
+  earlier_runs: List<Run>,
 }
 
 // Starts at vendor 0.
@@ -24,7 +28,8 @@ fn Sweep.new(bids: [Bid]) -> Sweep {
 
   var by_vendor = List.filled_by(bids.size, position => Size(position))
   by_vendor.sort_by_int(position => bids[position].devices.vendors.first)
-  var sweep = Sweep { bids, by_vendor }
+  runs = runs_of(bids, [])
+  var sweep = Sweep { bids, by_vendor, runs, earlier_runs: runs }
   sweep.stop_at(0)
   sweep
 }
@@ -42,10 +47,13 @@ fn Sweep.move_to(edit self, vendor: Id) {
 fn Sweep.stop_at(edit self, vendor: Id) {
   proved require is_in_vendor_order(@bids, @by_vendor)
   proved require are_passed(@bids, @by_vendor, @reached, @active, vendor)
+  proved require @has_runs_of_both_stops()
 
   claim @bids == old @bids and @is_valid() and @vendor == vendor
 
   bids = @bids
+  two_stops_ago = replace(edit @earlier_active, copy @active)
+  swap(edit @runs, edit @earlier_runs)
   while @reached < @by_vendor.size and bids[@by_vendor[@reached]].devices.vendors.first <= vendor {
     @active.push(@by_vendor[@reached])
     @reached += 1
@@ -53,7 +61,7 @@ fn Sweep.stop_at(edit self, vendor: Id) {
 
   @active.retain(position => bids[position].devices.vendors.last >= vendor)
   @active.sort_by(position => bids[position].devices.products.first)
-  @runs = runs_of(bids, @active)
+  if @active != two_stops_ago { @runs = runs_of(bids, @active) }
 
   prove are_passed(bids, @by_vendor, @reached, @active, vendor)
 

@@ -9,13 +9,17 @@ spec fn are_tidy(changes: [Change]) -> Bool {
   }
 }
 
-spec fn are_latest(latest: Map<Id, Size>, changes: [Change]) -> Bool {
-  (every product, at in latest {
-    at < changes.size and changes[at].devices.products.first == product
-  })
-    and every change in changes {
-      latest.get(change.devices.products.first) is some(at)
-        and change.devices.vendors.last <= changes[at].devices.vendors.last
+// Whether these positions are in order of product, and include each change that stops just short of
+// this vendor.
+spec fn are_open(open: [Size], changes: [Change], vendor: Int) -> Bool {
+  (every at in open { at < changes.size })
+    and (every at, change in changes {
+      if change.devices.vendors.last + 1 == vendor { open.has(at) }
+    })
+    and every j in 0..open.size {
+      every i in 0..j {
+        changes[open[i]].devices.products.first < changes[open[j]].devices.products.first
+      }
     }
 }
 

@@ -6,8 +6,19 @@ spec fn Sweep.is_valid(self) -> Bool {
   is_in_vendor_order(@bids, @by_vendor)
     and are_passed(@bids, @by_vendor, @reached, @active, @vendor)
     and @vendor <= @last_vendor
-    and is_split_up_to(@runs, last_id + 1)
+    and @has_runs_of_both_stops()
     and every vendor in @vendor..=@last_vendor { agree(@runs, @bids, vendor) }
+}
+
+spec fn Sweep.has_runs_of_both_stops(self) -> Bool {
+  are_runs_of(@runs, @bids, @active) and are_runs_of(@earlier_runs, @bids, @earlier_active)
+}
+
+// Whether the runs are right for any vendor that's matched by just these bids.
+spec fn are_runs_of(runs: [Run], bids: [Bid], active: [Size]) -> Bool {
+  is_split_up_to(runs, last_id + 1) and every vendor: Id {
+    if are_active(bids, active, vendor) { agree(runs, bids, vendor) }
+  }
 }
 
 spec fn is_in_vendor_order(bids: [Bid], by_vendor: [Size]) -> Bool {
