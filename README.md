@@ -40,12 +40,15 @@ demo/main.stet is a longer example, with three layers beside it.
 The package reads no files itself. `resolve` looks at each rule once. For 100,000 rules it takes under a millisecond if few of them match, and 5 to 10 ms if they all do. `lint` looks at each pair, so ten times the rules take a hundred times as long or more: about 0.1 s for 10,000 rules and 15 s for 100,000. If they all overlap, 10,000 take over a second.
 
 ## Writing a layer
-    0bda:0100-01ff       +fix_capacity -uas   # A range of one vendor's products
-    1b21-1b22:0000-ffff  +long_reset_delay    # Every 16-bit product of two vendors
+    0bda:0100-01ff            +fix_capacity -uas   # A range of one vendor's products
+    1b21-1b22:0000-ffff       +long_reset_delay    # Every 16-bit product of two vendors
+    0bda:0129,0139,0150-015f  +no_autosuspend      # A list: two products and a range
 
 Each line has vendors, a colon and products, and then the flags to set (`+`) or clear (`-`). Identifiers are hexadecimal, up to ffffffff, and a range includes both ends. A flag's name is made of ASCII letters, digits, `_`, `.` and `-`, and can't start with `-`. A `#` starts a comment, even in the middle of a word.
 
-Put no spaces in a range. A line such as `0bda:0100 -01ff +uas` is refused, because its devices and its first flag, closed up, would also be a range of devices. That goes for a real flag whose name happens to be hexadecimal too, so to clear one such as `cdc` first on the line, write the product as a range of one: `0bda:0158-0158 -cdc`. A split range that also runs backward still loads: `0bda:01ff -0100` is one product, with a flag named `0100` cleared. So does one whose end is too large for an identifier.
+The products can be a list, with commas between its items and no spaces. Each item is a product or a range, and gives a rule of its own, in the order written, with the line's vendors, flags and number. From then on they're ordinary rules: each is as narrow as its own item, and a report cites it with that item alone, as in `site line 3 (0bda:0139)`. Items may come in any order, and may repeat or overlap. They're never merged. An empty one, as in `0bda:0129,,0139`, is refused, and so is a list of vendors. A list can be any length, and a million items load in about 0.2 s. Each rule has its own copy of the flags, so a list takes the memory that its items would on separate lines.
+
+Put no spaces in a range. A line such as `0bda:0100 -01ff +uas` or `0bda:0029,0100 -01ff +uas` is refused, because its devices and its first flag, closed up, would also be devices. That goes for a real flag whose name happens to be hexadecimal too, so to clear one such as `cdc` first on the line, write the product as a range of one: `0bda:0158-0158 -cdc`. A split range that also runs backward still loads: `0bda:01ff -0100` is one product, with a flag named `0100` cleared. So does one whose end is too large for an identifier.
 
 A comment may hold any character but a vertical tab, a form feed, U+0085, U+2028 or U+2029. Some editors show those as line breaks, so a rule that followed one would look live and be left out. Such a line is refused.
 
@@ -81,16 +84,16 @@ A flag changes for a device if it's set under one stack and not under the other.
 
 The last lines are for rules with a new flag that they decide for no device at all. A rule's flag is new unless the old stack has a rule with the same ranges that gives it the same value, in a layer of the same name. With no changes and no such rules, the report is empty.
 
-These times are for `compare_report` on two stacks of the same size, which have almost no device's rule in common. A wide rule here spans thousands of vendors, and names every flag.
+These times are for `compare_report` on two stacks of the same size, which have almost no device's rule in common. A wide rule here spans thousands of vendors, and names every flag. Each item of a list counts as a rule. A busy machine can take nearly twice as long.
 
 | Each stack | Time |
 |-|-|
 | 10,000 rules for single devices, of one vendor or of 10,000 | 0.03 s |
 | The same with 50 flags on each rule, so that the report has a million lines | 1.4 s |
 | 9,900 for single devices of one vendor, and 100 wide rules | 0.04 s |
-| 9,900 for single devices of as many vendors, and 100 wide rules | 0.3 to 0.6 s |
-| The same with 5 flags on each rule, or with 10 | up to 2.7 s, or 5.7 s |
-| 9,000 for single devices of as many vendors, and 1,000 wide rules | 2 to 4.6 s |
+| 9,900 for single devices of as many vendors, and 100 wide rules | up to 0.5 s |
+| The same with 5 flags on each rule, or with 10 | up to 2.5 s, or 4.5 s |
+| 9,000 for single devices of as many vendors, and 1,000 wide rules | up to 4.4 s |
 | A million for single devices, and 10 wide rules | 6 s, and 1.1 GB |
 | 10,000 wide rules that all overlap | 27 s |
 
@@ -121,18 +124,20 @@ These proofs take the standard library's word that a sort asks only for the keys
 
 For any text:
 - `Layer.parse` succeeds exactly when every line is blank, a comment or a well-formed rule, and no comment holds one of the five rare line breaks, as grammar.stet defines them. Otherwise its error names the layer and the first bad line.
-- No line loads if it begins with devices and a flag that, closed up, are also a range of devices. Its error quotes those two words, whatever else is wrong further right.
-- A loaded layer has one rule for each line that holds one, in order, and no others. Each has its line's number, and exactly the ranges and flags written there, with each name's case kept.
+- No line loads if it begins with devices and a flag that, closed up, are also devices, whether a range or a list. Its error quotes those two words, whatever else is wrong further right.
+- A loaded layer has exactly one rule for each item on each line, in the order written, and no others. Products without a comma are one item. Each rule has its line's number, that item as its products, and exactly the vendors and flags written there, with each name's case kept.
+- A line never decides a flag for a product that's in none of its items.
+- A layer that was well formed before there were lists still loads, as one rule for each line that holds one, with the ranges and flags written there.
 - `Device.parse` succeeds exactly when it's given two identifiers with a colon between them, and returns those.
-- An error's `Problem` is true of the bad line or device, and holds the very part that's at fault, as faults.stet defines it. A comment is only blamed if the line has no fault before it, and then for its first rare line break.
+- An error's `Problem` is true of the bad line or device, and holds the very part that's at fault, as faults.stet defines it. Of a list's items, only the first bad one is blamed: an empty one as missing from the whole word, and any other for its own fault. A comment is only blamed if the line has no fault before it, and then for its first rare line break.
 - An error's message begins with the layer's name as it was given, and the bad line's number in decimal. It quotes the whole of the part that's at fault, with each character as itself or by its code.
 - An error's message is one line of printable ASCII, if the layer's name is, so a layer's text can't act on a terminal through it.
 
 No call panics or runs forever, though it can run out of memory.
 
 These are only tested:
-- Which problem is reported when a line has several, apart from the two cases above, and the rest of a message's wording.
+- Which problem is reported when a line has several, apart from the three cases above, and the rest of a message's wording.
 - Which spelling of a device or a range is printed: at least four digits, in lower case, and one identifier for a range of one.
-- How long a comparison takes.
+- How long a comparison takes. slow/nested_comparison.stet is run by hand, and times the slowest known case of 10,000 rules with 100 wide ones and five flags.
 
 If you write an `IdRange { first, last }` in code, or assign to one of its ends, its order is checked at run time, and a backward one panics. `IdRange.between` returns none instead.
