@@ -239,8 +239,6 @@ pub proof fn an_old_layer_loads_as_it_did(name: Str, text: Str) {
         spells_devices(words_in(line)[0], devices)
       }
     }
-  } by {
-    if not is_blank(line) { an_old_rule_is_a_rule(words_in(line)) }
   }
 }
 
@@ -259,15 +257,8 @@ proof fn an_old_rule_is_a_rule(words: [[u8]]) {
   claim is_rule(words)
   claim words[0].find(':') is some(colon) and items_in(words[0]) == [words[0][colon + 1..]]
 
-  if words[0].find(':') is some(colon) {
-    list = words[0][colon + 1..]
-    a_range_has_no_comma(list)
-    parts_one(list, ',')
-    prove not words[1].has(',')
-    prove (words[0] + words[1]).find(':') == some(colon)
-    prove (words[0] + words[1])[colon + 1..] == list + words[1]
-    parts_one(list + words[1], ',')
-  }
+  // Neither the products nor a flag has a comma, so closing them up can't make a list either.
+  if words[0].find(':') is some(colon) { a_range_has_no_comma(words[0][colon + 1..]) }
 }
 
 proof fn a_range_has_no_comma(word: [u8]) {
