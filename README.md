@@ -100,6 +100,8 @@ These times are for `compare_report` on two stacks of the same size, which have 
 How wide a range is doesn't matter. For each flag, a comparison stops at every vendor where one of that flag's rules begins or ends, and goes through those of its rules that match that vendor. So it's slow when many rules for one flag each span many such stops, and each further flag on those rules costs as much again. Wide rules that cross can also make a long report, since 1,000 each way can give a million changes.
 
 ## What's proved
+Each item of a list counts as a rule of its own here.
+
 For any layers, and all identifier ranges:
 - The overlap of two ranges is exactly the devices that are in both.
 - `resolve` answers for exactly the flags that a matching rule names. Each is traced to one rule, which matches the device, gives the flag that value, and outranks every other matching rule that names it.
@@ -108,13 +110,14 @@ For any layers, and all identifier ranges:
 - A device or a range is printed, in a report or by itself, as text that means exactly that device or range in a layer.
 - An override is never beaten by a lower layer.
 - A new top layer changes nothing for the devices and flags that it isn't about.
-- A general rule never beats an exception that's strictly inside it, in the same layer.
+- A general rule never beats an exception that's strictly inside it, in the same layer. That doesn't hold for a list as a whole: after `0bda:0150 -uas`, the line `0bda:0150,0151 +uas` wins, since its first item is just as narrow and comes later.
 - In a layer that passes the lint, every rule gets its way unless a higher layer overrides it.
 - If `lint_report` is empty, no two rules in the layer disagree about any device.
 
 For any two stacks:
 - Wherever a flag changes, exactly one of `compare`'s changes covers that device and flag. It has the right direction, and the two decisions that `resolve` gives. No change covers anything else.
-- No change could take in one more product for any of its vendors, and no two changes could be joined across vendors. They come in byte order of flag, then by first vendor, and then by first product.
+- A change goes on through its vendors' products for as long as the same two rules decide. Neighboring vendors share a change if they have the same products and deciding rules.
+- Changes come in byte order of flag, then by first vendor, and then by first product.
 - Each flag that changes has one total, in the same order, which adds up the devices in its changes each way.
 - A rule's flag is listed as never decided exactly when it's new and no device's answer under the new stack traces it to that rule. Each such rule is listed once, in the stack's order, with those flags in byte order.
 - A stack compared with itself has no changes, totals or overridden rules.
@@ -124,20 +127,21 @@ These proofs take the standard library's word that a sort asks only for the keys
 
 For any text:
 - `Layer.parse` succeeds exactly when every line is blank, a comment or a well-formed rule, and no comment holds one of the five rare line breaks, as grammar.stet defines them. Otherwise its error names the layer and the first bad line.
-- No line loads if it begins with devices and a flag that, closed up, are also devices, whether a range or a list. Its error quotes those two words, whatever else is wrong further right.
+- A line such as `0bda:0100 -01ff +uas` or `0bda:0029,0100 -01ff +uas` is refused, whenever its devices and its first flag, closed up, would also be devices. Its error quotes those two words.
 - A loaded layer has exactly one rule for each item on each line, in the order written, and no others. Products without a comma are one item. Each rule has its line's number, that item as its products, and exactly the vendors and flags written there, with each name's case kept.
 - A line never decides a flag for a product that's in none of its items.
 - A layer that was well formed before there were lists still loads, as one rule for each line that holds one, with the ranges and flags written there.
 - `Device.parse` succeeds exactly when it's given two identifiers with a colon between them, and returns those.
-- An error's `Problem` is true of the bad line or device, and holds the very part that's at fault, as faults.stet defines it. Of a list's items, only the first bad one is blamed: an empty one as missing from the whole word, and any other for its own fault. A comment is only blamed if the line has no fault before it, and then for its first rare line break.
+- An error's `Problem` is true of the bad line or device, and holds the very part that's at fault, as faults.stet defines it.
+- Only a list's first bad item is blamed. If it's empty, the error says that an item is missing, and quotes the whole word. Otherwise the error is about that item's own fault.
+- A comment is only blamed if the line has no fault before it, and then for its first rare line break.
 - An error's message begins with the layer's name as it was given, and the bad line's number in decimal. It quotes the whole of the part that's at fault, with each character as itself or by its code.
 - An error's message is one line of printable ASCII, if the layer's name is, so a layer's text can't act on a terminal through it.
 
-No call panics or runs forever, though it can run out of memory.
+No call panics or runs forever, though it can run out of memory. But your own code panics if it makes a backward `IdRange`, by writing `IdRange { first, last }` or by assigning to one of its ends. `IdRange.between` returns none instead.
 
 These are only tested:
-- Which problem is reported when a line has several, apart from the three cases above, and the rest of a message's wording.
+- That a line's leftmost fault is the one reported. It's proved only for a split range, among a list's items, and for a comment.
+- The rest of a message's wording.
 - Which spelling of a device or a range is printed: at least four digits, in lower case, and one identifier for a range of one.
 - How long a comparison takes. slow/nested_comparison.stet is run by hand, and times the slowest known case of 10,000 rules with 100 wide ones and five flags.
-
-If you write an `IdRange { first, last }` in code, or assign to one of its ends, its order is checked at run time, and a backward one panics. `IdRange.between` returns none instead.
