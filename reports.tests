@@ -253,7 +253,68 @@ test "a repeated item is two rules, and the later one decides" {
   expect site.rules.size == 2
   expect uas_for(site, "0bda:0150") == Decision { is_set: true, layer: 0, rule: 1 }
   expect lint_report(site).is_empty()
-  expect compare_report([], [site]).last() == "site line 1 (0bda:0150) never decides uas"
+  expect compare_report([], [site]) == [
+    "uas turns on for 0bda:0150: had no rule, now set by site line 1 item 2 (0bda:0150)",
+    "uas in all: 1 on, 0 off",
+    "site line 1 item 1 (0bda:0150) never decides uas",
+  ]
+}
+
+test "the lint's report tells a repeated item's rules apart" {
+  expect lint_report(layer_named("site", ["0bda:0150,0150 +uas", "0bda:0150 -uas"])) == [
+    "site: line 1 item 1 (0bda:0150) and line 2 (0bda:0150) disagree on uas for 0bda:0150",
+    "site: line 1 item 2 (0bda:0150) and line 2 (0bda:0150) disagree on uas for 0bda:0150",
+  ]
+}
+
+test "only repeated items are numbered, however they're spelled, and every item is counted" {
+  site = layer_named("site", ["# Readers", "0bda:0150,0139,0x150,0150-0151,0150-0150 +uas"])
+  expect explain([site], Device.parse("0bda:0150"))
+    == ["uas is set by site line 2 item 5 (0bda:0150)"]
+
+  expect compare_report([], [site]) == [
+    "uas turns on for 0bda:0139: had no rule, now set by site line 2 (0bda:0139)",
+    "uas turns on for 0bda:0150: had no rule, now set by site line 2 item 5 (0bda:0150)",
+    "uas turns on for 0bda:0151: had no rule, now set by site line 2 (0bda:0150-0151)",
+    "uas in all: 3 on, 0 off",
+    "site line 2 item 1 (0bda:0150) never decides uas",
+    "site line 2 item 3 (0bda:0150) never decides uas",
+  ]
+}
+
+test "an item that's only repeated on another line has no number" {
+  site = layer_named("site", ["0bda:0150,0151 +uas", "0bda:0150,0152 +uas"])
+  expect compare_report([], [site]) == [
+    "uas turns on for 0bda:0150: had no rule, now set by site line 2 (0bda:0150)",
+    "uas turns on for 0bda:0151: had no rule, now set by site line 1 (0bda:0151)",
+    "uas turns on for 0bda:0152: had no rule, now set by site line 2 (0bda:0152)",
+    "uas in all: 3 on, 0 off",
+    "site line 1 (0bda:0150) never decides uas",
+  ]
+}
+
+test "a repeated item is numbered under the old stack too" {
+  expect compare_report([layer_named("site", ["0001-0002:0010-001f,10-1F +uas"])], []) == [
+    "uas turns off for 0001-0002:0010-001f: was set by site line 1 item 2 (0001-0002:0010-001f), now has no rule",
+    "uas in all: 0 on, 32 off",
+  ]
+}
+
+test "an item's number doesn't make its flag new" {
+  once = layer_named("site", ["0bda:0150 +uas"])
+  twice = layer_named("site", ["0bda:0150,0150 +uas"])
+  expect compare_report([once], [twice]).is_empty()
+}
+
+test "an item keeps its number when a program reorders or drops rules" {
+  var site = layer_named("site", ["0bda:0139,0150,0150 +uas"])
+  reader = Device.parse("0bda:0150")
+  site.rules.reverse()
+  expect uas_for(site, "0bda:0150") == Decision { is_set: true, layer: 0, rule: 1 }
+  expect explain([site], reader) == ["uas is set by site line 1 item 2 (0bda:0150)"]
+
+  site.rules.truncate(1)
+  expect explain([site], reader) == ["uas is set by site line 1 item 3 (0bda:0150)"]
 }
 
 test "a list of 10,000 products is 10,000 rules" {
