@@ -6,7 +6,7 @@ must be proved
 
 import ./quirks {
   is_devices, is_rule, items_in, spells_item, Change, Decision, Device, DeviceRange, Flag, Layer,
-  Rule, are_flags, breadth, comment_in, compare, covers, ends_in, is_blank, is_decided,
+  Rule, are_flags, breadth, cited, comment_in, compare, covers, ends_in, is_blank, is_decided,
   is_rare_line_break, lines_in, lint, lint_report, resolve, spell_flags, spells_devices, words_in,
 }
 
@@ -202,6 +202,18 @@ pub proof fn a_list_spares_other_products(name: Str, text: Str, device: Device, 
       and any item in list.parts(',') {
         ends_in(item) is some((first, last)) and first <= device.product <= last
       }
+  }
+}
+
+// What a report says of one rule can't be taken for another from the same text, wherever a program
+// has moved them to.
+pub proof fn no_two_rules_are_cited_alike(name: Str, text: Str, here: Size, there: Size) {
+  claim if Layer.parse(name, text) returns layer {
+    every one in 0..layer.rules.size {
+      every other in 0..one {
+        cited(layer.rules[one], here) != cited(layer.rules[other], there)
+      }
+    }
   }
 }
 

@@ -1,4 +1,4 @@
-import ./samples { SmallRule, layer_of, rule_of, small_layer, small_world }
+import ./samples { SmallId, SmallRule, layer_of, rule_of, small_layer, small_world }
 
 test "an explanation cites the deciding rule of each flag, in order of name" {
   defaults = Layer.parse("defaults", "# Readers\nbda:100-1ff +uas +fix_capacity")
@@ -315,6 +315,45 @@ test "an item keeps its number when a program reorders or drops rules" {
 
   site.rules.truncate(1)
   expect explain([site], reader) == ["uas is set by site line 1 item 3 (0bda:0150)"]
+}
+
+// There are so few products that a list often repeats one, in the same spelling or another.
+data SmallItem { ends: (SmallId, SmallId), is_padded: Bool, has_both_ends: Bool }
+
+fn SmallItem.products(self) -> IdRange {
+  IdRange { first: min(@ends.0, @ends.1), last: max(@ends.0, @ends.1) }
+}
+
+fn SmallItem.spelling(self) -> Text {
+  IdRange { first, last } = @products()
+  start = if @is_padded { "0x000{first}" } else { "{first}" }
+  if first == last and not @has_both_ends { start } else { "{start}-{last}" }
+}
+
+test "each rule of any text has a citation of its own, which leads to its item" (
+  lists: [List<SmallItem>],
+) {
+  layer = layer_named("site", lists.map(items => {
+    if items.is_empty() { "" } else { "1:{items.map(item => item.spelling()).join(",")} +uas" }
+  }))
+
+  var expected = List<Text>()
+  for line, items in lists {
+    for at, item in items {
+      is_repeated = items.count(other => other.products() == item.products()) > 1
+      place = if is_repeated { "line {line + 1} item {at + 1}" } else { "line {line + 1}" }
+      expected.push("uas is set by site {place} (0001:{item.products()})")
+    }
+  }
+
+  // Each rule is explained with all the others dropped, so that it decides.
+  explanations = layer.rules.flat_map(rule => {
+    device = Device { vendor: 1, product: rule.devices.products.first }
+    explain([Layer { name: "site", rules: [rule] }], device)
+  })
+
+  expect Set.of(explanations).size == layer.rules.size
+  expect explanations == expected
 }
 
 test "a list of 10,000 products is 10,000 rules" {
