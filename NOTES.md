@@ -19,6 +19,8 @@ None.
 13. A new flag of a rule is listed as never decided by it exactly when no device's answer under the new stack traces that flag to that rule.
 14. A list that loads gives exactly one rule for each item, in the order written, and never affects a product that's in none of them.
 15. Every layer that loaded before there were lists loads as the same rules.
+16. No two rules that were loaded from one text are cited alike, and an item's number leads to the very item that gave the rule.
+17. An item's number has no bearing on which layers load, which rule decides, or which conflicts, changes and rules that never decide are listed.
 
 ## Other rules
 - A higher layer overrides only the flags that it names. Only the rules that set or clear a flag count for it, both to pick the layer and within it. To turn a flag off, clear it.
@@ -41,9 +43,9 @@ None.
 - A layer's name, and the name of a flag that was built in code, come from the calling program, and are printed as they're given.
 - There's no `*` for "any identifier", since how narrow it is would depend on the bus. Write `0000-ffff`.
 - An identifier may start with `0x`. Lines may end in LF, CR LF or CR, and a leading byte order mark is ignored, even if it's doubled.
-- A report cites a rule by its line, or by its number, from 1, if it was built in code. A rule from a list is shown with its own item alone, so a repeated item's rules read alike. A rule doesn't record which text it came from, so if a program joins two loaded layers' rules into one layer, two of them can be cited by the same line. The positions in a `Decision` or a `Conflict` still tell them apart.
+- A report cites a rule by its line, or by its number, from 1, if it was built in code. A rule with no line is cited that way even if it has an item's number. A rule doesn't record which text it came from, so if a program joins two loaded layers' rules into one layer, two of them can be cited alike. The positions in a `Decision` or a `Conflict` still tell them apart.
 - A comparison's change is formed from runs. For one flag and one vendor, a run is a longest stretch of consecutive products for which the flag changes, with one old deciding rule (or none) and one new (or none). The runs of consecutive vendors are joined, as far as they go, if they have the same first product, last product and deciding rules. Nothing else is joined, and two rules that read alike are still two rules.
 - Changes come in byte order of flag, then by first vendor, and then by first product. A flag's total is exact, and the report gives it in decimal, right after that flag's changes.
 - Rules that never decide a new flag come last in the report, one line each, lowest layer first and then in their layer's order, with their flags in byte order. Deciding a flag counts even where that changes nothing.
-- Line numbers and positions don't matter to whether a rule's flag is new, so a second copy of an old rule isn't new. Every flag in a renamed layer is, unless an old layer of that name had it.
+- Line numbers, item numbers and positions don't matter to whether a rule's flag is new, so a second copy of an old rule isn't new. Every flag in a renamed layer is, unless an old layer of that name had it.
 - A comparison's time doesn't grow with how wide the ranges are. Two stacks of 10,000 rules compare within five seconds, for one vendor or for thousands, if up to 100 of each stack's rules are wide, the rest are for single devices, and every rule has up to five flags. Beyond that, README.md's measured times are enough, and no stack is refused.

@@ -48,6 +48,8 @@ Each line has vendors, a colon and products, and then the flags to set (`+`) or 
 
 The products can be a list, with commas between its items and no spaces. Each item is a product or a range, and gives a rule of its own, in the order written, with the line's vendors, flags and number. From then on they're ordinary rules: each is as narrow as its own item, and a report cites it with that item alone, as in `site line 3 (0bda:0139)`. Items may come in any order, and may repeat or overlap. They're never merged. An empty one, as in `0bda:0129,,0139`, is refused, and so is a list of vendors. A list can be any length, and a million items load in about 0.2 s. Each rule has its own copy of the flags, so a list takes the memory that its items would on separate lines.
 
+If two or more items on one line have the same first and last product, however they're spelled, every report cites each of them with its number too, as in `site line 1 item 2 (0bda:0150)`. The number counts all of the line's items from 1. It's kept in the rule's `item`, so it stays the same if your program reorders or drops rules. No other rule has one, even if its item overlaps another or is repeated on another line.
+
 Put no spaces in a range. A line such as `0bda:0100 -01ff +uas` or `0bda:0029,0100 -01ff +uas` is refused, because its devices and its first flag, closed up, would also be devices. That goes for a real flag whose name happens to be hexadecimal too, so to clear one such as `cdc` first on the line, write the product as a range of one: `0bda:0158-0158 -cdc`. A split range that also runs backward still loads: `0bda:01ff -0100` is one product, with a flag named `0100` cleared. So does one whose end is too large for an identifier.
 
 A comment may hold any character but a vertical tab, a form feed, U+0085, U+2028 or U+2029. Some editors show those as line breaks, so a rule that followed one would look live and be left out. Such a line is refused.
@@ -129,6 +131,8 @@ For any text:
 - `Layer.parse` succeeds exactly when every line is blank, a comment or a well-formed rule, and no comment holds one of the five rare line breaks, as grammar.stet defines them. Otherwise its error names the layer and the first bad line.
 - A line such as `0bda:0100 -01ff +uas` or `0bda:0029,0100 -01ff +uas` is refused, whenever its devices and its first flag, closed up, would also be devices. Its error quotes those two words.
 - A loaded layer has exactly one rule for each item on each line, in the order written, and no others. Products without a comma are one item. Each rule has its line's number, that item as its products, and exactly the vendors and flags written there, with each name's case kept.
+- A loaded rule has an item's number exactly when another item on its line has the same first and last product. It's the number of the item that gave the rule, and the rule's citation shows it in decimal.
+- No two rules that were loaded from one text are cited alike, wherever a program moves them.
 - A line never decides a flag for a product that's in none of its items.
 - A layer that was well formed before there were lists still loads, as one rule for each line that holds one, with the ranges and flags written there.
 - `Device.parse` succeeds exactly when it's given two identifiers with a colon between them, and returns those.

@@ -96,9 +96,18 @@ pub spec fn is_rule(words: [[u8]]) -> Bool {
     and not begins_with_split_range(words)
 }
 
+// Whether another of the items has the same first and last product, however it's spelled.
+pub spec fn is_repeated(items: [[u8]], at: Int) -> Bool {
+  0 <= at < items.size
+    and any other in 0..items.size { other != at and ends_in(items[other]) == ends_in(items[at]) }
+}
+
 // Whether this is the rule that the words give for their item at this position.
 pub spec fn spell_rule(words: [[u8]], at: Int, rule: Rule) -> Bool {
-  words.size > 0 and spells_item(words[0], at, rule.devices) and spell_flags(words[1..], rule.flags)
+  words.size > 0
+    and spells_item(words[0], at, rule.devices)
+    and spell_flags(words[1..], rule.flags)
+    and rule.item == if is_repeated(items_in(words[0]), at) { some(at + 1) } else { none }
 }
 
 // Whether there's exactly one rule for each item, in the order written. A blank line has no items.

@@ -13,6 +13,10 @@ pub data Rule {
 
   // Where the rule is in its layer's text, counting from 1. It's none for a rule built in code.
   line: Int? = none,
+
+  // Which of its line's items gave the rule, counting from 1. It's none unless another of them has
+  // the same products.
+  item: Int? = none,
 }
 
 // The order of the rules matters, since the later one wins a tie.

@@ -166,11 +166,59 @@ fn add_rules(edit rules: List<Rule>, words: [Str], line: Int) fails Problem {
     fail :split_range("{words[0]} {words[1]}")
   }
 
-  // The last rule takes the flags themselves, so a line with one item copies nothing.
   flags = parse_flags(words[1..])
+  repeated = repeated_products(ranges)
+  prove every at, devices in ranges {
+    repeated.has(devices.products) == is_repeated(items_in(words[0]), at)
+  }
+
+  // The last rule takes the flags themselves, so a line with one item copies nothing.
   last = ranges.size - 1
-  for devices in ranges[..last] { rules.push(Rule { devices, flags, line }) }
-  rules.push(Rule { devices: ranges[last], flags, line })
+  for at, devices in ranges[..last] {
+    invariant rules.size == start + at and identical(rules[..start], old rules)
+    invariant every done in 0..at {
+      spell_rule(words, done, rules[start + done]) and rules[start + done].line == line
+    }
+
+    rules.push(Rule { devices, flags, line, item: item_number(ranges, at, repeated) })
+  }
+
+  rules.push(Rule { devices: ranges[last], flags, line, item: item_number(ranges, last, repeated) })
+}
+
+// Returns the products that two or more of a line's items have.
+fn repeated_products(ranges: [DeviceRange]) -> Set<IdRange> {
+  claim every at, devices in ranges {
+    result.has(devices.products)
+      == any other in 0..ranges.size { other != at and ranges[other].products == devices.products }
+  }
+
+  // Most lines have one item, and shouldn't pay for a set.
+  if ranges.size == 1 { return Set() }
+  var seen = Set<IdRange>(), repeated = Set<IdRange>()
+  for at, devices in ranges {
+    invariant every products: IdRange {
+      seen.has(products) == (any one in 0..at { ranges[one].products == products })
+    }
+
+    invariant every products: IdRange {
+      repeated.has(products) == any one in 0..at {
+        any other in 0..one {
+          ranges[one].products == products and ranges[other].products == products
+        }
+      }
+    }
+
+    if not seen.add(devices.products) { repeated.add(devices.products) }
+  }
+
+  repeated
+}
+
+fn item_number(ranges: [DeviceRange], at: Size, repeated: Set<IdRange>) -> Int? {
+  proved require at < ranges.size
+
+  if repeated.has(ranges[at].products) { at + 1 } else { none }
 }
 
 // "0bda:0100 -01ff" would otherwise load as one product, with a flag named 01ff cleared.

@@ -336,7 +336,7 @@ test "a list gives a rule for each item, in the order written" {
     == items.map(products => Rule { ..rule_of((0xbda, 0xbda), products, flags), line: 2 })
 }
 
-test "any list loads as its items would on lines of their own" (
+test "any list loads as its items would on lines of their own, with the repeated ones numbered" (
   vendors: IdRange,
   first: IdRange,
   rest: [IdRange],
@@ -345,7 +345,12 @@ test "any list loads as its items would on lines of their own" (
   apart = Layer.parse("site", items.map(item => "{vendors}:{item} +a -b").join("\n")).rules
   together = Layer.parse("site", "1:1 +x\n{vendors}:{items.join(",")} +a -b\n2:2 +y").rules
   expect together.map(rule => rule.line else 0) == [1] + List.filled(items.size, 2) + [3]
-  expect together[1..items.size + 1] == apart.map(rule => Rule { ..rule, line: 2 })
+  expect apart.size == items.size
+  for at, rule in apart {
+    is_repeated = items.count(item => item == items[at]) > 1
+    item: Int? = if is_repeated { at + 1 } else { none }
+    expect together[at + 1] == Rule { ..rule, line: 2, item }
+  }
 }
 
 test "an empty item is refused as missing, and the message quotes the whole word" {

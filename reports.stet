@@ -93,7 +93,12 @@ fn ruling_text(layers: [Layer], decision: Decision) -> Text {
 fn citation(rule: Rule, position: Size) -> Text {
   claim result == cited(rule, position)
 
-  place = if rule.line is some(line) { "line {line}" } else { "rule {position + 1}" }
+  place = match (rule.line, rule.item) {
+    (some(line), some(item)) => "line {line} item {item}"
+    (some(line), none) => "line {line}"
+    (none, _) => "rule {position + 1}"
+  }
+
   "{place} ({rule.devices})"
 }
 
@@ -221,7 +226,9 @@ spec fn cites_real_rules(old_layers: [Layer], new_layers: [Layer], change: Chang
 
 pub spec fn cited(rule: Rule, position: Int) -> [u8] {
   place = match rule.line {
-    some(line) => "line " + signed_decimal(line)
+    some(line) => "line "
+      + signed_decimal(line)
+      + if rule.item is some(item) { " item " + signed_decimal(item) } else { "" }
     none => "rule " + signed_decimal(position + 1)
   }
 

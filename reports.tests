@@ -17,6 +17,12 @@ test "a rule that was built in code is cited by its number" {
     == ["a is set by sample rule 2 (0001-0002:0001-12345)"]
 }
 
+test "a copy of a repeated item's rule that has no line is cited by its number" {
+  copied = Rule { ..Layer.parse("site", "1:1,1 +a").rules[1], line: none }
+  expect explain([layer_of([copied])], Device.parse("1:1"))
+    == ["a is set by sample rule 1 (0001:0001)"]
+}
+
 test "the lint's report has a line for each pair" {
   layer = Layer.parse("site", "1:0-f +b +a\n\n1-2:8-1f -a -b\n2:1f +b")
   expect lint_report(layer) == [
