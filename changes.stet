@@ -79,6 +79,8 @@ fn changes_to(flag: Flag, old_bids: [Bid], new_bids: [Bid]) -> List<Change> {
   var first: Id = 0
   loop {
     decreases last_id - first
+
+    // The old sweep has the runs of vendor `first`.
     invariant old_sweep.bids == old_bids
       and old_sweep.is_valid()
       and old_sweep.vendor <= first <= old_sweep.last_vendor
@@ -103,6 +105,7 @@ fn changes_to(flag: Flag, old_bids: [Bid], new_bids: [Bid]) -> List<Change> {
     var still_open = List<Size>(), passed: Size = 0
     still_open.reserve(found.size)
     for at, difference in found {
+      // Every change so far is a real one, of this flag.
       invariant every change in changes {
         change.flag == flag and is_sound(change, old_bids, new_bids)
       }

@@ -102,6 +102,7 @@ pub fn Layer.parse(name: Str, text: Str) -> Layer fails ParseError {
   proof lines_are_kept(text.trim_prefix("\u{feff}"), with_lf_endings)
   prove with_lf_endings.lines() == lines
   for index, written in with_lf_endings.lines() {
+    // No bad line has been passed over.
     invariant every at in 0..index { is_readable(lines[at]) }
     invariant has_each_line(lines, rules, index) and is_in_line_order(rules)
     invariant every rule in rules { is_as_written(lines, rule) and (rule.line else 0) <= index }

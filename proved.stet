@@ -256,14 +256,6 @@ pub proof fn an_old_layer_loads_as_it_did(name: Str, text: Str) {
   } by {
     if not is_blank(line) { an_old_rule_is_a_rule(words_in(line)) }
   }
-
-  prove every line in lines {
-    every devices: DeviceRange {
-      if not is_blank(line) and spells_item(words_in(line)[0], 0, devices) {
-        spells_devices(words_in(line)[0], devices)
-      }
-    }
-  }
 }
 
 // A range of devices that a report prints would load as just that range.
@@ -294,7 +286,6 @@ proof fn loaded_rules_differ(lines: [[u8]], rules: [Rule], one: Int, other: Int)
     prove first < second < on_line.size
     prove identical(on_line[first], rules[other]) and identical(on_line[second], rules[one])
     words = words_in(lines[line - 1])
-    prove spell_rules(words, on_line)
     prove spell_rule(words, first, rules[other]) and spell_rule(words, second, rules[one])
   }
 }
@@ -313,13 +304,9 @@ proof fn a_citation_reads_back(a: Rule, here: Int, b: Rule, there: Int) {
     prove cited(a, here) == "line " + signed_decimal(m) + " " + a_rest
     prove cited(b, there) == "line " + signed_decimal(n) + " " + b_rest
     a_space_ends_a_number("line ", m, a_rest, n, b_rest)
-    prove a_rest[0] == b_rest[0]
     if a.item is some(i) and b.item is some(j) {
       a_space_ends_a_number("item ", i, a_end, j, b_end)
     }
-
-    prove a_end == b_end
-    prove a.devices.text() == b.devices.text()
   }
 }
 
@@ -327,14 +314,6 @@ proof fn a_space_ends_a_number(label: [u8], m: Int, m_rest: [u8], n: Int, n_rest
   require label + signed_decimal(m) + " " + m_rest == label + signed_decimal(n) + " " + n_rest
 
   claim m == n and m_rest == n_rest
-
-  prove not signed_decimal(m).has(' ') and not signed_decimal(n).has(' ')
-  prove signed_decimal(m) + " " + m_rest == signed_decimal(n) + " " + n_rest
-  prove (signed_decimal(m) + " " + m_rest).find(' ') == some(signed_decimal(m).size)
-  prove (signed_decimal(n) + " " + n_rest).find(' ') == some(signed_decimal(n).size)
-  prove signed_decimal(m) == signed_decimal(n)
-
-  distinct_ints_print_differently(m, n)
 }
 
 proof fn an_old_rule_is_a_rule(words: [[u8]]) {

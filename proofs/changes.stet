@@ -173,15 +173,7 @@ proof fn differences_hold(
 
   claim are_differences(found, old_bids, new_bids, vendor)
 
-  prove every difference in found { is_difference(difference, old_bids, new_bids, vendor) } by {
-    prove every i in 0..old_runs.size {
-      every j in 0..new_runs.size {
-        if is_overlap(difference, old_runs[i], new_runs[j]) {
-          is_difference(difference, old_bids, new_bids, vendor)
-        }
-      }
-    }
-  }
+  prove every difference in found { is_difference(difference, old_bids, new_bids, vendor) }
 
   prove every product in 0..=last_id {
     if differs(old_bids, new_bids, vendor, product) {

@@ -35,7 +35,5 @@ proof fn winners_are_reachable(bids: [Bid], layers: [Layer], flag: Flag) {
   }
 
   // A bid wins for a device just when precedence picks its rule.
-  prove every device: Device { is_winner(bids, layers, flag, device) } by {
-    winner_decides(bids, layers, flag, device)
-  }
+  prove every device: Device { is_winner(bids, layers, flag, device) }
 }
