@@ -37,7 +37,7 @@ demo/main.stet is a longer example, with three layers beside it.
 | `compare(old_layers, new_layers)` | Returns a `Comparison` of two stacks: its `changes`, each flag's `totals`, and the new rules that are `overridden`. Rules are given by position, as in an answer. |
 | `compare_report(old_layers, new_layers)` | The same, as lines of text. |
 
-The package reads no files itself. `resolve` looks at each rule once. For 100,000 rules it takes under a millisecond if few of them match, and 5 to 10 ms if they all do. `lint` looks at each pair, so ten times the rules take a hundred times as long or more: about 0.1 s for 10,000 rules and 15 s for 100,000. If they all overlap, 10,000 take over a second.
+The package reads no files itself. `resolve` looks at each rule once. For 100,000 rules it takes under a millisecond if few of them match, and 5 to 10 ms if they all do. `lint` looks at each pair, so ten times the rules take a hundred times as long or more: about 0.1 s for 10,000 rules and 15 s for 100,000. Its time also grows with the flags on overlapping rules: 10,000 rules that all overlap and agree take about 0.5 s with one flag each, 3 s with five and 12 s with twenty. Its memory grows with the conflicts: 5,000 overlapping rules that set and clear a flag in turn have 6.25 million, and their report takes about 2 GB.
 
 ## Writing a layer
     0bda:0100-01ff            +fix_capacity -uas   # A range of one vendor's products
@@ -46,11 +46,11 @@ The package reads no files itself. `resolve` looks at each rule once. For 100,00
 
 Each line has vendors, a colon and products, and then the flags to set (`+`) or clear (`-`). Identifiers are hexadecimal, up to ffffffff, and a range includes both ends. A flag's name is made of ASCII letters, digits, `_`, `.` and `-`, and can't start with `-`. A `#` starts a comment, even in the middle of a word.
 
-The products can be a list, with commas between its items and no spaces. Each item is a product or a range, and gives a rule of its own, in the order written, with the line's vendors, flags and number. From then on they're ordinary rules: each is as narrow as its own item, and a report cites it with that item alone, as in `site line 3 (0bda:0139)`. Items may come in any order, and may repeat or overlap. They're never merged. An empty one, as in `0bda:0129,,0139`, is refused, and so is a list of vendors. A list can be any length, and a million items load in about 0.2 s. Each rule has its own copy of the flags, so a list takes the memory that its items would on separate lines.
+The products can be a list, with commas between its items and no spaces. Each item is a product or a range, and gives a rule of its own, in the order written, with the line's vendors, flags and number. From then on they're ordinary rules: each is as narrow as its own item, and a report cites it with that item alone, as in `site line 3 (0bda:0139)`. Items may come in any order, and may repeat or overlap. They're never merged. An empty one, as in `0bda:0129,,0139`, is refused, and so is a list of vendors. A list can be any length, and a million items load in about 0.2 s, even if they repeat. Each rule has its own copy of the flags, so a list takes the memory that its items would on separate lines.
 
 If two or more items on one line have the same first and last product, however they're spelled, every report cites each of them with its number too, as in `site line 1 item 2 (0bda:0150)`. The number counts all of the line's items from 1. It's kept in the rule's `item`, so it stays the same if your program reorders or drops rules. No other rule has one, even if its item overlaps another or is repeated on another line.
 
-Put no spaces in a range. A line such as `0bda:0100 -01ff +uas` or `0bda:0029,0100 -01ff +uas` is refused, because its devices and its first flag, closed up, would also be devices. That goes for a real flag whose name happens to be hexadecimal too, so to clear one such as `cdc` first on the line, write the product as a range of one: `0bda:0158-0158 -cdc`. A split range that also runs backward still loads: `0bda:01ff -0100` is one product, with a flag named `0100` cleared. So does one whose end is too large for an identifier.
+Put no spaces in a range. A line such as `0bda:0100 -01ff +uas` or `0bda:0029,0100 -01ff +uas` is refused, because its devices and its first flag, closed up, would also be devices. That goes for a real flag whose name happens to be hexadecimal too, so to clear one such as `cdc` first on the line, write the product as a range of one: `0bda:0158-0158 -cdc`. A split range with a second slip can still load, as one product with an oddly named flag cleared. `0bda:0100 -01fg` and `0bda:0100 -01ff-uas` do, with flags named `01fg` and `01ff-uas`. So does one that runs backward, such as `0bda:01ff -0100`, or whose end is too large for an identifier.
 
 A comment may hold any character but a vertical tab, a form feed, U+0085, U+2028 or U+2029. Some editors show those as line breaks, so a rule that followed one would look live and be left out. Such a line is refused.
 
@@ -148,4 +148,4 @@ These are only tested:
 - That a line's leftmost fault is the one reported. It's proved only for a split range, among a list's items, and for a comment.
 - The rest of a message's wording.
 - Which spelling of a device or a range is printed: at least four digits, in lower case, and one identifier for a range of one.
-- How long a comparison takes. slow/nested_comparison.stet is run by hand, and times the slowest known case of 10,000 rules with 100 wide ones and five flags.
+- How long a list takes to load, and how long a comparison takes. slow/nested_comparison.stet is run by hand, and times the slowest known case of 10,000 rules with 100 wide ones and five flags.

@@ -219,6 +219,8 @@ test "a flag may look like an identifier, if it couldn't be the end of the range
     ("0bda:0158 -0157", 0x158, "-0157"),
     ("0bda:0158 -64bit_dma", 0x158, "-64bit_dma"),
     ("0bda:0158 -100000000", 0x158, "-100000000"),
+    ("0bda:0100 -01fg", 0x100, "-01fg"),
+    ("0bda:0100 -01ff-uas", 0x100, "-01ff-uas"),
   )
 
   named = flags.words().map(word => (copy word[1..], word.starts_with("+")))
