@@ -5,10 +5,10 @@
 must be proved
 
 import ./quirks {
-  is_devices, is_rule, items_in, spells_item, Change, Decision, Device, DeviceRange, Flag, Layer,
-  Rule, are_flags, breadth, cited, has_each_line, is_as_written, spell_rule, spell_rules,
-  comment_in, compare, covers, ends_in, is_blank, is_decided, is_rare_line_break, lines_in, lint,
-  lint_report, resolve, spell_flags, spells_devices, words_in,
+  Change, Decision, Device, DeviceRange, Flag, Layer, Rule, are_flags, breadth, cited, comment_in,
+  compare, covers, ends_in, has_each_line, is_as_written, is_blank, is_decided, is_devices,
+  is_rare_line_break, is_rule, items_in, lines_in, lint, lint_report, resolve, spell_flags,
+  spell_rule, spells_devices, spells_item, words_in,
 }
 
 spec fn has_a_say(rule: Rule, device: Device, flag: Flag) -> Bool {
