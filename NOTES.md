@@ -5,47 +5,46 @@ None.
 
 ## Rules that must always hold
 1. A rule only affects the devices in its ranges, and only the flags that it names.
-2. My override is never beaten by a lower layer, however narrow the rule there is.
+2. An override is never beaten by a lower layer, however narrow the rule there is.
 3. Within a layer, the narrowest matching rule decides a flag, and the later rule wins a tie.
 4. Every flag that a matching rule names is in the answer, traced to the one rule that decided it.
 5. The lint lists a pair, once, exactly when the two rules share a device and give some flag opposite values.
-6. A layer loads whole or not at all. A line that can't be read is never skipped.
-7. A loaded rule has exactly the vendors and flags that are written on its line, and one of that line's items as its products.
-8. `explain` leaves out no flag that `resolve` decided, and `lint_report` leaves out no conflict that `lint` found.
-9. A stray space never cuts a range that runs forward down to one product, whether it's alone or in a list. The layer is refused whole, and the error names its first bad line.
-10. A rule never vanishes into a comment behind a vertical tab, a form feed, U+0085, U+2028 or U+2029. The layer is refused whole, and the error names its first bad line.
-11. An error's message gives the layer's name as it was given, the bad line's number in decimal, and the whole of the word at fault. It's one line of printable ASCII, if the layer's name is.
-12. A comparison never disagrees with asking about a device. Wherever a flag changes, exactly one change covers that device and flag, and cites the rules that the two answers do. No change covers anything else.
-13. A new flag of a rule is listed as never decided by it exactly when no device's answer under the new stack traces that flag to that rule.
-14. A list that loads gives exactly one rule for each item, in the order written, and never affects a product that's in none of them.
-15. Every layer that loaded before there were lists loads as the same rules.
-16. No two rules that were loaded from one text are cited alike, and an item's number leads to the very item that gave the rule.
-17. An item's number has no bearing on which layers load, which rule decides, or which conflicts, changes and rules that never decide are listed.
+6. `explain` leaves out no flag that `resolve` decided, and `lint_report` leaves out no conflict that `lint` found.
+7. A layer loads whole, or is refused with an error that names its first bad line. A line that can't be read is never skipped. A line whose only slip is a stray space in a range that runs forward is refused, and never cut down to one product, whether the range is alone or in a list. A comment that holds a vertical tab, a form feed, U+0085, U+2028 or U+2029 is refused too, so no rule vanishes behind one.
+8. A line that loads gives exactly one rule for each of its items, in the order written. Each has that item as its products, and exactly the vendors and flags on the line, so the line never affects a product that's in none of its items.
+9. An error's message gives the layer's name as it was given, the bad line's number in decimal, and the whole of the word at fault. It's one line of printable ASCII, if the layer's name is.
+10. A comparison never disagrees with asking about a device. Wherever a flag changes, exactly one change covers that device and flag, and cites the rules that the two answers do. No change covers anything else.
+11. A new flag of a rule is listed as never decided by it exactly when no device's answer under the new stack traces that flag to that rule.
+12. No two rules that were loaded from one text are cited alike, and an item's number leads to the very item that gave the rule. The number has no bearing on which layers load, which rule decides, or which conflicts, changes and overridden rules are listed.
 
 ## Other rules
-- A higher layer overrides only the flags that it names. Only the rules that set or clear a flag count for it, both to pick the layer and within it. To turn a flag off, clear it.
-- The narrowest rule is the one that matches the fewest devices: its number of vendors times its number of products. Neither range counts for more than the other.
-- An identifier has 32 bits, which covers USB, PCI, HID and FireWire.
-- The lint is meant for tens of thousands of rules at most, and compares every pair. Larger layers aren't refused. README.md has the timings.
+### Loading
+- A line is refused if it has no flags, or both sets and clears one. Repeating a flag with the same sign is allowed.
+- Flag names are case-sensitive, and there's no list of known flags, so a misspelled name is a new flag.
+- There's no `*` for "any identifier", since how narrow it is would depend on the bus. Write `0000-ffff`.
+- An identifier may start with `0x`.
+- Lines may end in LF, CR LF or CR, so CR CR LF is two line endings.
+- One or two byte order marks at the start of a layer are ignored. A third is part of the first line.
+- Outside a comment, a form feed is white space, and a vertical tab, U+0085, U+2028 or U+2029 is part of a word, which it makes a bad one. None of them counts as a line when lines are numbered.
+
+### Errors
+- A comma at either end of a list, or two together, makes a missing item. Any other bad item gets the error that it would get alone. `0bda:` has no comma, so its fault is an empty identifier.
+- A comma among the vendors, or in a device that's asked about, makes a bad identifier.
+- The error for a split range quotes its two words as written, with one space between them, whatever white space the line has there. If the list goes on after the space, as in `0bda:0100 -01ff,0200`, the second word can't be a flag, and is refused as a bad one.
+- An error's message shows any character of the quoted word that isn't printable ASCII by its code, as in `'\u{feff}0bda'`. The `Problem` holds the word as it was written.
+
+### Answers and reports
+- The lint is meant for tens of thousands of rules at most. Larger layers aren't refused.
 - The lint also lists a deliberate narrow exception to a wide rule, as SPEC.md's wording requires. There's no way to silence a pair.
 - Conflicts come in order of their earlier rule, and then of their later one.
 - An explanation's lines, and the flags in a conflict's line, are in byte order of name, so capitals come first.
-- A flag that no matching rule names has no decision, and counts as not set.
-- Flag names are case-sensitive, and there's no list of known flags, so a misspelled name is a new flag.
-- A line is refused if it has no flags, or both sets and clears one. Repeating a flag with the same sign is allowed.
-- A list's items may come in any order, and may repeat or overlap. They're never merged, and there's no limit on how many there are. Their rules are ordinary ones, each with its own position and as narrow as its own item.
-- An empty item, from a comma at either end of a list or two together, is refused as a missing item, and the error quotes the whole word, vendors included. Any other bad item gets the error that it would get alone. `0bda:` has no comma, so its fault is an empty identifier.
-- Only a line's products can be a list. A comma among the vendors, or in a device that's asked about, makes a bad identifier.
-- If a line has several faults, the error is about the leftmost.
-- The error for a split range quotes its two words as written, with one space between them, whatever white space the line has there. If the list goes on after the space, as in `0bda:0100 -01ff,0200`, the second word can't be a flag, and is refused as a bad one.
-- Outside a comment, a form feed is white space, and a vertical tab, U+0085, U+2028 or U+2029 is part of a word, which it makes a bad one. None of them counts as a line when lines are numbered.
-- An error's message shows any character of the quoted word that isn't printable ASCII by its code, as in `'\u{feff}0bda'`. The `Problem` holds the word as it was written.
 - A layer's name, and the name of a flag that was built in code, come from the calling program, and are printed as they're given.
-- There's no `*` for "any identifier", since how narrow it is would depend on the bus. Write `0000-ffff`.
-- An identifier may start with `0x`. Lines may end in LF, CR LF or CR, and a leading byte order mark is ignored, even if it's doubled.
-- A report cites a rule by its line, or by its number, from 1, if it was built in code. A rule with no line is cited that way even if it has an item's number. A rule doesn't record which text it came from, so if a program joins two loaded layers' rules into one layer, two of them can be cited alike. The positions in a `Decision` or a `Conflict` still tell them apart.
-- A comparison's change is formed from runs. For one flag and one vendor, a run is a longest stretch of consecutive products for which the flag changes, with one old deciding rule (or none) and one new (or none). The runs of consecutive vendors are joined, as far as they go, if they have the same first product, last product and deciding rules. Nothing else is joined, and two rules that read alike are still two rules.
-- Changes come in byte order of flag, then by first vendor, and then by first product. A flag's total is exact, and the report gives it in decimal, right after that flag's changes.
-- Rules that never decide a new flag come last in the report, one line each, lowest layer first and then in their layer's order, with their flags in byte order. Deciding a flag counts even where that changes nothing.
+- A report cites a rule by its line, or by its number, from 1, if it was built in code. A rule with no line is cited that way even if it has an item's number.
+- A rule doesn't record which text it came from, so if a program joins two loaded layers' rules into one layer, two of them can be cited alike. The positions in a `Decision` or a `Conflict` still tell them apart.
+
+### Comparisons
+- A change is formed from runs. For one flag and one vendor, a run is a longest stretch of consecutive products for which the flag changes, with one old deciding rule (or none) and one new (or none). The runs of consecutive vendors are joined, as far as they go, if they have the same first product, last product and deciding rules. Nothing else is joined, and two rules that read alike are still two rules.
+- A flag's total is exact, and the report gives it in decimal.
+- A rule that decides a flag for some device isn't overridden for that flag, even if its decision changes nothing.
 - Line numbers, item numbers and positions don't matter to whether a rule's flag is new, so a second copy of an old rule isn't new. Every flag in a renamed layer is, unless an old layer of that name had it.
-- A comparison's time doesn't grow with how wide the ranges are. Two stacks of 10,000 rules compare within five seconds, for one vendor or for thousands, if up to 100 of each stack's rules are wide, the rest are for single devices, and every rule has up to five flags. Beyond that, README.md's measured times are enough, and no stack is refused.
+- Two stacks of 10,000 rules compare within five seconds, for one vendor or for thousands, if up to 100 of each stack's rules are wide, the rest are for single devices, and every rule has up to five flags. Beyond that, README.md's measured times are enough, and no stack is refused.
