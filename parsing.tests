@@ -412,3 +412,17 @@ test "a space anywhere inside any list is refused" (devices: DeviceRange, rest: 
   expect Layer.parse("site", "{word} +uas").rules.size == 3
   for at in 1..word.size { expect refusal("{word[..at]} {word[at..]} +uas")?.line == 1 }
 }
+
+test "two byte order marks are dropped, but not a third" {
+  marks = "\u{feff}\u{feff}"
+  expect Layer.parse("site", "{marks}0bda:0158 +uas").rules
+    == [Rule { ..rule_of((0xbda, 0xbda), (0x158, 0x158), [("uas", true)]), line: 1 }]
+
+  expect message_for("{marks}\u{feff}0bda:0158 +uas")
+    == `site line 1: '\u{feff}0bda' isn't a hexadecimal identifier from 0 to ffffffff`
+}
+
+test "CR CR LF is two line endings" {
+  expect message_for("1:1 +a\r\r\n1:2 +a\r\r\n1:3\r\r\n")
+    == "site line 5: the rule doesn't set or clear any flag"
+}

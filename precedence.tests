@@ -49,6 +49,16 @@ test "a rule for every device is the widest of all" {
   expect decide([layer_of([nearly, everything])], "a")?.rule == 0
 }
 
+test "a later list beats an exception that a range of the same products doesn't" {
+  (products, explanation) = each(
+    ("0150,0151", "uas is set by site line 2 (0bda:0150)"),
+    ("0150-0151", "uas is cleared by site line 1 (0bda:0150)"),
+  )
+
+  site = Layer.parse("site", "0bda:0150 -uas\n0bda:{products} +uas")
+  expect explain([site], Device.parse("0bda:0150")) == [explanation]
+}
+
 // Follows the words of SPEC.md, one flag at a time.
 fn model_decision(layers: [Layer], device: Device, flag: Str) -> Decision? {
   for layer in reverse 0..layers.size {

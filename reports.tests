@@ -369,3 +369,31 @@ test "a list of 10,000 products is 10,000 rules" {
   expect uas_for(site, "0bda:4e1e") == Decision { is_set: true, layer: 0, rule: 9_999 }
   expect resolve([site], Device.parse("0bda:4e1d")).decisions.is_empty()
 }
+
+test "the lint's report has a line for each pair of two lines' repeated items" {
+  expect lint_report(layer_named("site", ["0bda:0150,0150 +uas", "0bda:0139,0150,0150 -uas"])) == [
+    "site: line 1 item 1 (0bda:0150) and line 2 item 2 (0bda:0150) disagree on uas for 0bda:0150",
+    "site: line 1 item 1 (0bda:0150) and line 2 item 3 (0bda:0150) disagree on uas for 0bda:0150",
+    "site: line 1 item 2 (0bda:0150) and line 2 item 2 (0bda:0150) disagree on uas for 0bda:0150",
+    "site: line 1 item 2 (0bda:0150) and line 2 item 3 (0bda:0150) disagree on uas for 0bda:0150",
+  ]
+}
+
+test "a comparison shows what reordering the layers does" {
+  defaults = layer_named("defaults", ["0bda:0150 +uas"])
+  site = layer_named("site", ["0bda:0150 -uas"])
+  expect compare_report([defaults, site], [site, defaults]) == [
+    "uas turns on for 0bda:0150: was cleared by site line 1 (0bda:0150), now set by defaults line 1 (0bda:0150)",
+    "uas in all: 1 on, 0 off",
+  ]
+}
+
+test "a change cites each stack's repeated item by its own number" {
+  before = layer_named("site", ["0bda:0150,0150 +uas"])
+  after = layer_named("site", ["0bda:0139,0150,0150 -uas"])
+  expect compare_report([before], [after]) == [
+    "uas turns off for 0bda:0150: was set by site line 1 item 2 (0bda:0150), now cleared by site line 1 item 3 (0bda:0150)",
+    "uas in all: 0 on, 1 off",
+    "site line 1 item 2 (0bda:0150) never decides uas",
+  ]
+}
