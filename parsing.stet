@@ -5,73 +5,6 @@
 
 part of quirks
 
-// The first line of a layer that couldn't be read. Lines count from 1.
-pub data ParseError { layer: Text, line: Int, problem: Problem }
-
-pub type Problem =
-  | bad_device(Text)
-  | bad_devices(Text)
-  | bad_id(Text)
-  | backward_range(Text)
-  | missing_item(Text)
-  | split_range(Text)
-  | no_flags
-  | bad_flag(Text)
-  | set_and_cleared(Flag)
-  | line_break_in_comment(Char)
-
-ParseError is Shown {
-  fn text(self) -> Text {
-    claim result == @layer + " line " + signed_decimal(@line) + ": " + @problem.text()
-    claim if is_visible(@layer) { is_visible(result) }
-
-    "{@layer} line {@line}: {@problem}"
-  }
-}
-
-Problem is Shown {
-  fn text(self) -> Text {
-    // Whatever a layer holds, it can't hide a character in a message or act on a terminal.
-    claim is_visible(result)
-    claim if blamed_by(self) is some(blamed) { result.bytes.contains(quotation(blamed)) }
-
-    match self {
-      :bad_device(word) => "expected VENDOR:PRODUCT, as in 0bda:0158, but found {in_quotes(word)}"
-      :bad_devices(word) =>
-        "expected VENDORS:PRODUCTS, as in 0bda:0100-01ff, but found {in_quotes(word)}"
-      :bad_id(word) => "{in_quotes(word)} isn't a hexadecimal identifier from 0 to ffffffff"
-      :backward_range(word) => "the range {in_quotes(word)} ends before it starts"
-      :missing_item(word) => "an item is missing from the list of products in {in_quotes(word)}"
-      :split_range(words) => "{in_quotes(words)} may be a range with a space in it; close it up, or write the product as a range of one"
-      :no_flags => "the rule doesn't set or clear any flag"
-      :bad_flag(word) => "expected +flag or -flag, but found {in_quotes(word)}"
-      :set_and_cleared(flag) => "the rule both sets and clears {in_quotes(flag)}"
-      :line_break_in_comment(character) =>
-        "the comment holds {in_quotes("{character}")}, which some editors show as a line break"
-    }
-  }
-}
-
-// A rule is written in printable ASCII, so any other character is a fault that the reader has to
-// see. It's shown by its code, since it may be invisible or look just like the right one.
-fn in_quotes(word: Str) -> Text {
-  claim is_visible(result)
-  claim result == quotation(word.chars.remaining())
-
-  var shown = ""
-  for character in word.chars {
-    invariant shown + spelled_out(_rest.chars.remaining()) == spelled_out(word.chars.remaining())
-
-    if character is ' '..='~' {
-      shown.push_char(character)
-    } else {
-      shown.add("\\u\{{Int(character).hex(1)}\}")
-    }
-  }
-
-  "'{shown}'"
-}
-
 // Reads a whole layer, or fails. The name is for messages, so a file's name suits it.
 pub fn Layer.parse(name: Str, text: Str) -> Layer fails ParseError {
   spec lines = lines_in(text)
