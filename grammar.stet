@@ -54,6 +54,12 @@ pub spec fn spells_item(word: [u8], at: Int, devices: DeviceRange) -> Bool {
     and spells_range(items_in(word)[at], devices.products)
 }
 
+// Whether there's exactly one range of devices for each of the word's items, in the order written.
+spec fn spells_items(word: [u8], ranges: [DeviceRange]) -> Bool {
+  ranges.size == items_in(word).size
+    and every at, devices in ranges { spells_item(word, at, devices) }
+}
+
 // Whether the word is just this one range of devices, as a report prints it.
 pub spec fn spells_devices(word: [u8], devices: DeviceRange) -> Bool {
   word.find(':') is some(colon)

@@ -40,13 +40,8 @@ pub fn Layer.parse(name: Str, text: Str) -> Layer fails ParseError {
     invariant has_each_line(lines, rules, index) and is_in_line_order(rules)
     invariant every rule in rules { is_as_written(lines, rule) and (rule.line else 0) <= index }
 
-    (content, comment) = written.cut('#')
-    words = content.words().list()
     line = index + 1
-    {
-      if not words.is_empty() { add_rules(edit rules, words, line) }
-      if comment is some(remark) { check_comment(remark) }
-    } catch problem {
+    load_line(edit rules, written, line) catch problem {
       fail ParseError { layer: name, line, problem }
     }
   }
@@ -64,68 +59,76 @@ pub fn Device.parse(text: Str) -> Device fails Problem {
   Device { vendor: parse_id(vendor), product: parse_id(product) }
 }
 
-// Some editors end a line at each of these characters. A rule that follows one would look live
-// there, and be left out here.
-fn check_comment(comment: Str) fails Problem {
-  spec codes = utf8_chars(comment)
-
-  claim succeeds == every code in codes { not is_rare_line_break(code) }
-  claim if fails problem { is_fault_in_comment(codes, problem) }
-
-  for character in comment.chars {
-    if character is '\u{b}' | '\u{c}' | '\u{85}' | '\u{2028}' | '\u{2029}' {
-      fail :line_break_in_comment(character)
-    }
-  }
-}
-
-// Adds a line's rules, one for each item.
-fn add_rules(edit rules: List<Rule>, words: [Str], line: Int) fails Problem {
-  require not words.is_empty()
-
+// Adds the rules on one line, of which a blank line or a comment has none.
+inline fn load_line(edit rules: List<Rule>, written: Str, line: Int) fails Problem {
   spec start = old rules.size
 
-  claim succeeds == is_rule(words)
+  claim succeeds == is_readable(written)
   claim if succeeds {
     rules.size >= start
       and identical(rules[..start], old rules)
-      and spell_rules(words, rules[start..])
+      and spell_rules(words_in(written), rules[start..])
       and every rule in rules[start..] { rule.line == line }
   }
 
-  claim if fails problem { is_fault_in_rule(words, problem) }
+  claim if fails problem { is_fault_in_line(written, problem) }
 
-  ranges = parse_devices(words[0])
-  if words.size >= 2 and is_split_range(words[0], words[1]) {
-    fail :split_range("{words[0]} {words[1]}")
+  (content, comment) = written.cut('#')
+  words = content.words().list()
+  if not words.is_empty() {
+    (ranges, flags) = parse_words(words)
+    add_rules(edit rules, ranges, flags, line)
   }
 
-  flags = parse_flags(words[1..])
+  if comment is some(remark) { check_comment(remark) }
+}
+
+// Adds a rule for each of a line's items.
+inline fn add_rules(
+  edit rules: List<Rule>,
+  ranges: [DeviceRange],
+  take flags: Map<Flag, Bool>,
+  line: Int,
+) {
+  proved require ranges.size > 0
+
+  spec start = old rules.size
+
+  claim rules.size == start + ranges.size and identical(rules[..start], old rules)
+  claim every at in 0..ranges.size { is_rule_for(rules[start + at], ranges, at, flags, line) }
+
   repeated = repeated_products(ranges)
-  prove every at, devices in ranges {
-    repeated.has(devices.products) == is_repeated(items_in(words[0]), at)
-  }
 
   // The last rule takes the flags themselves, so a line with one item copies nothing.
   last = ranges.size - 1
-  for at, devices in ranges[..last] {
+  for at in 0..last {
     invariant rules.size == start + at and identical(rules[..start], old rules)
-    invariant every done in 0..at {
-      spell_rule(words, done, rules[start + done]) and rules[start + done].line == line
-    }
+    invariant every done in 0..at { is_rule_for(rules[start + done], ranges, done, flags, line) }
 
-    rules.push(Rule { devices, flags, line, item: item_number(ranges, at, repeated) })
+    rules.push(rule_for(ranges, at, repeated, flags, line))
   }
 
-  rules.push(Rule { devices: ranges[last], flags, line, item: item_number(ranges, last, repeated) })
+  rules.push(rule_for(ranges, last, repeated, flags, line))
+}
+
+// Only a repeated item's rule gets a number, since its products tell any other apart.
+fn rule_for(
+  ranges: [DeviceRange],
+  at: Size,
+  repeated: Set<IdRange>,
+  take flags: Map<Flag, Bool>,
+  line: Int,
+) -> Rule {
+  proved require at < ranges.size
+
+  devices = ranges[at]
+  item: Int? = if repeated.has(devices.products) { at + 1 } else { none }
+  Rule { devices, flags, line, item }
 }
 
 // Returns the products that two or more of a line's items have.
 fn repeated_products(ranges: [DeviceRange]) -> Set<IdRange> {
-  claim every at, devices in ranges {
-    result.has(devices.products)
-      == any other in 0..ranges.size { other != at and ranges[other].products == devices.products }
-  }
+  claim every at, devices in ranges { result.has(devices.products) == has_twin(ranges, at) }
 
   // Most lines have one item, and shouldn't pay for a set.
   if ranges.size == 1 { return Set() }
@@ -149,10 +152,38 @@ fn repeated_products(ranges: [DeviceRange]) -> Set<IdRange> {
   repeated
 }
 
-fn item_number(ranges: [DeviceRange], at: Size, repeated: Set<IdRange>) -> Int? {
-  proved require at < ranges.size
+// Some editors end a line at each of these characters. A rule that follows one would look live
+// there, and be left out here.
+fn check_comment(comment: Str) fails Problem {
+  spec codes = utf8_chars(comment)
 
-  if repeated.has(ranges[at].products) { at + 1 } else { none }
+  claim succeeds == every code in codes { not is_rare_line_break(code) }
+  claim if fails problem { is_fault_in_comment(codes, problem) }
+
+  for character in comment.chars {
+    if character is '\u{b}' | '\u{c}' | '\u{85}' | '\u{2028}' | '\u{2029}' {
+      fail :line_break_in_comment(character)
+    }
+  }
+}
+
+// Reads the words before a line's comment, as a range of devices for each item, and their flags.
+inline fn parse_words(words: [Str]) -> (List<DeviceRange>, Map<Flag, Bool>) fails Problem {
+  require not words.is_empty()
+
+  claim succeeds == is_rule(words)
+  claim if succeeds {
+    spells_items(words[0], result.0) and spell_flags(words[1..], result.1)
+  }
+
+  claim if fails problem { is_fault_in_rule(words, problem) }
+
+  ranges = parse_devices(words[0])
+  if words.size >= 2 and is_split_range(words[0], words[1]) {
+    fail :split_range("{words[0]} {words[1]}")
+  }
+
+  (ranges, parse_flags(words[1..]))
 }
 
 // "0bda:0100 -01ff" would otherwise load as one product, with a flag named 01ff cleared.
@@ -161,7 +192,9 @@ fn is_split_range(devices: Str, next: Str) -> Bool {
     result == (is_flag(next) and is_devices(devices.bytes + next.bytes))
   }
 
-  if not next.starts_with("-") or next.has(',') { return false }
+  // Only a word that could be taken for a flag is a danger. Any other, such as "-01ff,0200", is
+  // left to be refused as a bad flag, even if closing it up would make a list.
+  if not (next.strip_prefix("-") is some(name) and is_flag_name(name)) { return false }
   _ = parse_devices("{devices}{next}") catch _ { return false }
   true
 }
@@ -169,11 +202,7 @@ fn is_split_range(devices: Str, next: Str) -> Bool {
 // Returns a range of devices for each item in the list of products.
 fn parse_devices(word: Str) -> List<DeviceRange> fails Problem {
   claim succeeds == is_devices(word)
-  claim if succeeds {
-    result.size == items_in(word).size
-      and every at, devices in result { spells_item(word, at, devices) }
-  }
-
+  claim if succeeds { spells_items(word, result) }
   claim if fails problem { is_fault_in_devices(word, problem) }
 
   (vendor_text, some(list)) = word.cut(':') else fail :bad_devices(word)

@@ -10,4 +10,5 @@ must terminate
 
 part devices, layers, precedence, lint, grammar, faults, parsing, reports
 part bids, runs, sweep, changes, overridden, comparison
-part proofs/line_endings, proofs/bids, proofs/runs, proofs/sweep, proofs/changes, proofs/overridden
+part proofs/line_endings, proofs/parsing
+part proofs/bids, proofs/runs, proofs/sweep, proofs/changes, proofs/overridden
