@@ -5,6 +5,11 @@
 
 part of quirks
 
+const byte_order_mark = "\u{feff}"
+
+// A lone CR ends a line too, or a comment could swallow the rules that follow it.
+const line_endings = ascii_set("\r\n")
+
 // Reads a whole layer, or fails. The name is for messages, so a file's name suits it.
 pub fn Layer.parse(name: Str, text: Str) -> Layer fails ParseError {
   spec lines = lines_in(text)
@@ -29,12 +34,7 @@ pub fn Layer.parse(name: Str, text: Str) -> Layer fails ParseError {
   claim if succeeds { is_in_line_order(result.rules) }
 
   var rules = List<Rule>()
-
-  // A lone CR ends a line too, or a comment could swallow the rules that follow it.
-  with_lf_endings = text.trim_prefix("\u{feff}").replace("\r\n", "\n").replace("\r", "\n")
-  proof lines_are_kept(text.trim_prefix("\u{feff}"), with_lf_endings)
-  prove with_lf_endings.lines() == lines
-  for index, written in with_lf_endings.lines() {
+  for index, written in lines_of(text) {
     // No bad line has been passed over.
     invariant every at in 0..index { is_readable(lines[at]) }
     invariant has_each_line(lines, rules, index) and is_in_line_order(rules)
@@ -59,8 +59,28 @@ pub fn Device.parse(text: Str) -> Device fails Problem {
   Device { vendor: parse_id(vendor), product: parse_id(product) }
 }
 
+// Returns a layer's lines, without their endings. `Str.lines` won't do, since it takes a lone CR to
+// be part of a line.
+fn lines_of(text: Str) -> List<Str> {
+  claim result == lines_in(text)
+
+  // A tool may have added a byte order mark to a file that already had one.
+  var rest = text.trim_prefix(byte_order_mark).trim_prefix(byte_order_mark)
+  var lines = List<Str>()
+  while rest.bytes.find_in(line_endings) is some(end) {
+    decreases rest.size
+    invariant lines + split_lines(rest) == lines_in(text)
+
+    lines.push(rest[..end])
+    rest = rest[end..].strip_prefix("\r\n") else rest[end + 1..]
+  }
+
+  if not rest.is_empty() { lines.push(rest) }
+  lines
+}
+
 // Adds the rules on one line, of which a blank line or a comment has none.
-inline fn load_line(edit rules: List<Rule>, written: Str, line: Int) fails Problem {
+fn load_line(edit rules: List<Rule>, written: Str, line: Int) fails Problem {
   spec start = old rules.size
 
   claim succeeds == is_readable(written)
@@ -84,7 +104,7 @@ inline fn load_line(edit rules: List<Rule>, written: Str, line: Int) fails Probl
 }
 
 // Adds a rule for each of a line's items.
-inline fn add_rules(
+fn add_rules(
   edit rules: List<Rule>,
   ranges: [DeviceRange],
   take flags: Map<Flag, Bool>,
@@ -168,7 +188,7 @@ fn check_comment(comment: Str) fails Problem {
 }
 
 // Reads the words before a line's comment, as a range of devices for each item, and their flags.
-inline fn parse_words(words: [Str]) -> (List<DeviceRange>, Map<Flag, Bool>) fails Problem {
+fn parse_words(words: [Str]) -> (List<DeviceRange>, Map<Flag, Bool>) fails Problem {
   require not words.is_empty()
 
   claim succeeds == is_rule(words)

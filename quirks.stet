@@ -10,5 +10,4 @@ must terminate
 
 part devices, layers, precedence, lint, grammar, faults, parsing, reports
 part bids, runs, sweep, changes, overridden, comparison
-part proofs/line_endings, proofs/parsing
-part proofs/bids, proofs/runs, proofs/sweep, proofs/changes, proofs/overridden
+part proofs/parsing, proofs/bids, proofs/runs, proofs/sweep, proofs/changes, proofs/overridden
