@@ -66,15 +66,17 @@ fn bids_for(by_flag: Map<Flag, List<Bid>>, flag: Flag) -> [Bid] {
   if by_flag.get(flag) is some(bids) { bids } else { [] }
 }
 
+// Lists one flag's changes, by first vendor and then by first product. It sweeps through both
+// stacks' vendors in step, and compares their runs wherever either sweep stops.
 fn changes_to(flag: Flag, old_bids: [Bid], new_bids: [Bid]) -> List<Change> {
   claim every change in result { change.flag == flag and is_sound(change, old_bids, new_bids) }
   claim are_found_up_to(result, old_bids, new_bids, last_id + 1)
-  claim are_tidy(result)
+  claim are_in_device_order(result)
 
   var changes = List<Change>()
 
-  // The positions of the changes that reach the vendor before `first`, in order of product.
-  var open = List<Size>()
+  // The positions of the changes that reach the vendor before `first`, and so may go on.
+  var neighbors = List<Size>()
   var old_sweep = Sweep.new(old_bids), new_sweep = Sweep.new(new_bids)
   var first: Id = 0
   loop {
@@ -91,7 +93,7 @@ fn changes_to(flag: Flag, old_bids: [Bid], new_bids: [Bid]) -> List<Change> {
       and new_sweep.vendor <= first <= new_sweep.last_vendor
 
     invariant are_found_up_to(changes, old_bids, new_bids, first)
-    invariant are_tidy(changes) and are_open(open, changes, first)
+    invariant are_in_device_order(changes) and are_neighbors(neighbors, changes, first)
 
     // Neither stack tells these vendors apart.
     vendors = IdRange { first, last: min(old_sweep.last_vendor, new_sweep.last_vendor) }
@@ -102,45 +104,7 @@ fn changes_to(flag: Flag, old_bids: [Bid], new_bids: [Bid]) -> List<Change> {
       differences_hold(found, old_sweep.runs, new_sweep.runs, old_bids, new_bids, vendor)
     }
 
-    var still_open = List<Size>(), passed: Size = 0
-    still_open.reserve(found.size)
-    for at, difference in found {
-      // Every change so far is a real one, of this flag.
-      invariant every change in changes {
-        change.flag == flag and is_sound(change, old_bids, new_bids)
-      }
-
-      invariant every change in changes {
-        is_behind(change, vendors, if at == 0 { 0 } else { found[at - 1].products.last + 1 })
-      }
-
-      invariant are_found_up_to(changes, old_bids, new_bids, first)
-      invariant every done in 0..at {
-        every vendor in vendors.first..=vendors.last {
-          every product in found[done].products.first..=found[done].products.last {
-            is_listed(changes, vendor, product)
-          }
-        }
-      }
-
-      invariant are_open(open, changes, first) and are_open(still_open, changes, vendors.last + 1)
-      invariant passed <= open.size and every position in open[..passed] + still_open {
-        at > 0 and changes[position].devices.products.first <= found[at - 1].products.first
-      }
-
-      while passed < open.size
-          and changes[open[passed]].devices.products.first < difference.products.first {
-        invariant passed <= open.size and every position in open[..passed] {
-          changes[position].devices.products.first < difference.products.first
-        }
-
-        passed += 1
-      }
-
-      still_open.push(add_change(edit changes, open.get(passed), flag, vendors, difference))
-    }
-
-    open = still_open
+    neighbors = add_differences(edit changes, neighbors, flag, vendors, found)
 
     if vendors.last == last_id { return changes }
     first = vendors.last + 1
@@ -198,6 +162,63 @@ fn sets(decision: Decision?) -> Bool {
   decision?.is_set else false
 }
 
+// Records the differences that these vendors share, joining each to a neighbor if it can. The
+// neighbors are the positions of the changes that reach the vendor before, in order of product.
+// Returns the neighbors of the vendors that come next.
+fn add_differences(
+  edit changes: List<Change>,
+  neighbors: [Size],
+  flag: Flag,
+  vendors: IdRange,
+  found: [Difference],
+) -> List<Size> {
+  proved require are_in_device_order(changes) and are_neighbors(neighbors, changes, vendors.first)
+  proved require every change in changes { change.devices.vendors.last < vendors.first }
+  proved require every at in 1..found.size {
+    found[at - 1].products.last < found[at].products.first
+  }
+
+  claim are_in_device_order(changes) and are_neighbors(result, changes, vendors.last + 1)
+  claim every change in changes { change.devices.vendors.last <= vendors.last }
+  claim are_added(old changes, changes, flag, vendors, found)
+
+  var next_neighbors = List<Size>()
+  next_neighbors.reserve(found.size)
+
+  // Both lists are in order of product, so each search goes on from where the last one ended.
+  var neighbor_at: Size = 0
+  for at, difference in found {
+    invariant are_added(old changes, changes, flag, vendors, found[..at])
+    invariant every change in changes {
+      is_behind(change, vendors, if at == 0 { 0 } else { found[at - 1].products.last + 1 })
+    }
+
+    invariant are_neighbors(neighbors, changes, vendors.first)
+      and are_neighbors(next_neighbors, changes, vendors.last + 1)
+
+    invariant neighbor_at <= neighbors.size
+      and every position in neighbors[..neighbor_at] + next_neighbors {
+        at > 0 and changes[position].devices.products.first <= found[at - 1].products.first
+      }
+
+    neighbor_at = find_neighbor(changes, neighbors, neighbor_at, difference.products.first)
+    position = add_change(edit changes, neighbors.get(neighbor_at), flag, vendors, difference)
+    next_neighbors.push(position)
+  }
+
+  next_neighbors
+}
+
+// Goes on from neighbors[start], and returns the index of the first neighbor that begins at this
+// product or later. If there's none, it returns their number.
+fn find_neighbor(changes: [Change], neighbors: [Size], start: Size, product: Id) -> Size {
+  proved require start <= neighbors.size and every position in neighbors { position < changes.size }
+
+  var at = start
+  while at < neighbors.size and changes[neighbors[at]].devices.products.first < product { at += 1 }
+  at
+}
+
 // Records a difference, as part of the change that the vendor before had, if that was just the
 // same. Only the one at `neighbor` could be. Returns the position of the change that now holds it.
 fn add_change(
@@ -207,7 +228,7 @@ fn add_change(
   vendors: IdRange,
   difference: Difference,
 ) -> Size {
-  proved require are_tidy(changes) and if neighbor is some(at) { at < changes.size }
+  proved require are_in_device_order(changes) and if neighbor is some(at) { at < changes.size }
   proved require every change in changes { is_behind(change, vendors, difference.products.first) }
   proved require every at, change in changes {
     if change.devices.vendors.last + 1 == vendors.first
@@ -216,7 +237,7 @@ fn add_change(
     }
   }
 
-  claim are_tidy(changes)
+  claim are_in_device_order(changes)
   claim every change in changes { is_behind(change, vendors, difference.products.last + 1) }
   claim is_added(old changes, changes, flag, vendors, difference)
   claim result < changes.size and changes[result].devices.products == difference.products

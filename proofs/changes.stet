@@ -2,8 +2,9 @@
 
 part of quirks
 
-// Whether no two changes to a flag overlap or could be joined, and they're in order.
-spec fn are_tidy(changes: [Change]) -> Bool {
+// What `are_in_order` asks of the changes to one flag: that they're in order of their devices, and
+// no two overlap or could be joined.
+spec fn are_in_device_order(changes: [Change]) -> Bool {
   every j in 0..changes.size {
     every i in 0..j { is_apart_and_before(changes[i], changes[j]) }
   }
@@ -11,14 +12,14 @@ spec fn are_tidy(changes: [Change]) -> Bool {
 
 // Whether these positions are in order of product, and include each change that stops just short of
 // this vendor.
-spec fn are_open(open: [Size], changes: [Change], vendor: Int) -> Bool {
-  (every at in open { at < changes.size })
+spec fn are_neighbors(positions: [Size], changes: [Change], vendor: Int) -> Bool {
+  (every at in positions { at < changes.size })
     and (every at, change in changes {
-      if change.devices.vendors.last + 1 == vendor { open.has(at) }
+      if change.devices.vendors.last + 1 == vendor { positions.has(at) }
     })
-    and every j in 0..open.size {
+    and every j in 0..positions.size {
       every i in 0..j {
-        changes[open[i]].devices.products.first < changes[open[j]].devices.products.first
+        changes[positions[i]].devices.products.first < changes[positions[j]].devices.products.first
       }
     }
 }
@@ -63,6 +64,45 @@ spec fn is_added(
           },
         })
     }
+}
+
+// Whether each difference became a new change or made one longer, and nothing else was touched.
+spec fn are_added(
+  earlier: [Change],
+  changes: [Change],
+  flag: Flag,
+  vendors: IdRange,
+  found: [Difference],
+) -> Bool {
+  earlier.size <= changes.size
+    and (every at, change in changes {
+      if at < earlier.size {
+        change == earlier[at]
+          or (is_continued(earlier[at], change, vendors) and found.has(difference_in(change)))
+      } else {
+        change.flag == flag
+          and change.turns_on == is_on(change.after)
+          and change.devices.vendors == vendors
+          and found.has(difference_in(change))
+      }
+    })
+    and every difference in found {
+      any change in changes {
+        change.devices.products == difference.products
+          and change.devices.vendors.first <= vendors.first
+          and change.devices.vendors.last == vendors.last
+      }
+    }
+}
+
+// Whether a change that stopped just short of these vendors now takes them in.
+spec fn is_continued(earlier: Change, change: Change, vendors: IdRange) -> Bool {
+  earlier.devices.vendors.last + 1 == vendors.first
+    and change.devices.vendors.first == earlier.devices.vendors.first
+    and change.devices.vendors.last == vendors.last
+    and change.flag == earlier.flag
+    and change.turns_on == earlier.turns_on
+    and difference_in(change) == difference_in(earlier)
 }
 
 spec fn difference_in(change: Change) -> Difference {
