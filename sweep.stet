@@ -17,7 +17,7 @@ type Sweep {
   vendor: Id = 0,
   last_vendor: Id = 0,
 
-  // The same two lists at the stop before. They come back when a rule for one vendor ends.
+  // The same two lists at the stop before, which `stop_at` can often use again.
   earlier_active: List<Size> = [],
   earlier_runs: List<Run>,
 }
@@ -44,6 +44,7 @@ fn Sweep.move_to(edit self, vendor: Id) {
   if vendor > @last_vendor { @stop_at(vendor) }
 }
 
+// Works out a vendor's active bids and runs, and how far the vendors after it have the same ones.
 fn Sweep.stop_at(edit self, vendor: Id) {
   proved require is_in_vendor_order(@bids, @by_vendor)
   proved require are_passed(@bids, @by_vendor, @reached, @active, vendor)
@@ -52,8 +53,7 @@ fn Sweep.stop_at(edit self, vendor: Id) {
   claim @bids == old @bids and @is_valid() and @vendor == vendor
 
   bids = @bids
-  two_stops_ago = replace(edit @earlier_active, copy @active)
-  swap(edit @runs, edit @earlier_runs)
+  active_until_now = copy @active
   while @reached < @by_vendor.size and bids[@by_vendor[@reached]].devices.vendors.first <= vendor {
     @active.push(@by_vendor[@reached])
     @reached += 1
@@ -61,7 +61,18 @@ fn Sweep.stop_at(edit self, vendor: Id) {
 
   @active.retain(position => bids[position].devices.vendors.last >= vendor)
   @active.sort_by(position => bids[position].devices.products.first)
-  if @active != two_stops_ago { @runs = runs_of(bids, @active) }
+
+  // Runs depend only on which bids are active. When a rule for one vendor ends, those are often the
+  // same as at the earlier stop, just before it began, so that stop's runs are right again.
+  runs = if @active == @earlier_active {
+    replace(edit @earlier_runs, [])
+  } else {
+    runs_of(bids, @active)
+  }
+
+  // The stop that's being left becomes the earlier one.
+  @earlier_active = active_until_now
+  @earlier_runs = replace(edit @runs, runs)
 
   prove are_passed(bids, @by_vendor, @reached, @active, vendor)
 
