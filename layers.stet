@@ -21,3 +21,15 @@ pub data Rule {
 
 // The order of the rules matters, since the later one wins a tie.
 pub data Layer { name: Text, rules: List<Rule> }
+
+// Claims are written in terms of these definitions, which the code never calls.
+
+// Whether the stack has a rule at layers[layer].rules[rule].
+pub spec fn is_in_stack(layers: [Layer], layer: Size, rule: Size) -> Bool {
+  layer < layers.size and rule < layers[layer].rules.size
+}
+
+// Whether one position comes before another, going through a stack from its lowest layer.
+pub spec fn is_before(layer: Int, rule: Int, other_layer: Int, other_rule: Int) -> Bool {
+  layer < other_layer or (layer == other_layer and rule < other_rule)
+}

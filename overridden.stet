@@ -53,7 +53,7 @@ fn overridden_flags(
   old_settings: Set<Setting>,
   reachable: Set<(Flag, Decision)>,
 ) -> List<Flag> {
-  proved require layer < layers.size and rule < layers[layer].rules.size
+  proved require is_in_stack(layers, layer, rule)
 
   claim every flag: Flag {
     result.has(flag)
@@ -203,8 +203,7 @@ pub spec fn gets_nowhere(
   rule: Size,
   flag: Flag,
 ) -> Bool {
-  layer < new_layers.size
-    and rule < new_layers[layer].rules.size
+  is_in_stack(new_layers, layer, rule)
     and new_layers[layer].rules[rule].flags.get(flag) is some(is_set)
     and not has_setting(
       old_layers,
@@ -245,8 +244,7 @@ pub spec fn is_accurate_listing(
   listed: Overridden,
 ) -> Bool {
   Overridden { layer, rule, flags } = listed
-  layer < new_layers.size
-    and rule < new_layers[layer].rules.size
+  is_in_stack(new_layers, layer, rule)
     and flags.size > 0
     and (every at in 1..flags.size { flags[at - 1] < flags[at] })
     and every flag: Flag {
@@ -280,8 +278,4 @@ pub spec fn are_in_stack_order(found: [Overridden]) -> Bool {
       is_before(found[i].layer, found[i].rule, found[j].layer, found[j].rule)
     }
   }
-}
-
-pub spec fn is_before(layer: Int, rule: Int, other_layer: Int, other_rule: Int) -> Bool {
-  layer < other_layer or (layer == other_layer and rule < other_rule)
 }

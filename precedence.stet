@@ -81,8 +81,7 @@ fn holds_on(so_far: Decision?, rules: [Rule], layer: Size, rule: Size) -> Bool {
 
 // Whether a decision names a rule that matches the device, and gives the flag that rule's value.
 pub spec fn is_traced(layers: [Layer], device: Device, flag: Flag, decision: Decision) -> Bool {
-  decision.layer < layers.size
-    and decision.rule < layers[decision.layer].rules.size
+  is_in_stack(layers, decision.layer, decision.rule)
     and covers(layers[decision.layer].rules[decision.rule].devices, device)
     and layers[decision.layer].rules[decision.rule].flags.get(flag) == some(decision.is_set)
 }
@@ -134,13 +133,13 @@ spec fn is_decided_up_to(
   rule: Int,
 ) -> Bool {
   (every flag, held in decisions {
-    is_traced(layers, device, flag, held)
-      and (held.layer < layer or (held.layer == layer and held.rule < rule))
+    is_traced(layers, device, flag, held) and is_before(held.layer, held.rule, layer, rule)
   })
-    and (every lower in 0..layer {
+    and every lower in 0..layers.size {
       every other in 0..layers[lower].rules.size {
-        was_weighed(layers, device, decisions, lower, other)
+        if is_before(lower, other, layer, rule) {
+          was_weighed(layers, device, decisions, lower, other)
+        }
       }
-    })
-    and every earlier in 0..rule { was_weighed(layers, device, decisions, layer, earlier) }
+    }
 }

@@ -138,12 +138,7 @@ fn id_text(id: Id) -> Text {
 // Claims are written in terms of these definitions, which the code never calls.
 
 pub spec fn decision_line(layers: [Layer], flag: Flag, decision: Decision) -> [u8] {
-  layer = layers[decision.layer]
-  flag
-    + (if decision.is_set { " is set by " } else { " is cleared by " })
-    + layer.name
-    + " "
-    + cited(layer.rules[decision.rule], decision.rule)
+  flag + " is " + ruling(layers, decision)
 }
 
 pub spec fn conflict_line(layer: Layer, conflict: Conflict) -> [u8] {
@@ -213,10 +208,6 @@ pub spec fn ruling(layers: [Layer], decision: Decision) -> [u8] {
 pub spec fn cited_in(layers: [Layer], layer: Size, rule: Size) -> [u8] {
   if not is_in_stack(layers, layer, rule) { return [] }
   layers[layer].name + " " + cited(layers[layer].rules[rule], rule)
-}
-
-pub spec fn is_in_stack(layers: [Layer], layer: Size, rule: Size) -> Bool {
-  layer < layers.size and rule < layers[layer].rules.size
 }
 
 spec fn cites_real_rules(old_layers: [Layer], new_layers: [Layer], change: Change) -> Bool {

@@ -43,8 +43,7 @@ spec fn is_no_stronger(a: Bid, b: Bid) -> Bool {
 
 spec fn is_bid(bid: Bid, layers: [Layer], flag: Flag) -> Bool {
   Decision { is_set, layer, rule } = bid.decision
-  layer < layers.size
-    and rule < layers[layer].rules.size
+  is_in_stack(layers, layer, rule)
     and layers[layer].rules[rule].devices == bid.devices
     and layers[layer].rules[rule].flags.get(flag) == some(is_set)
 }
@@ -64,8 +63,7 @@ spec fn is_gathered_up_to(
     bids = bids_in(by_flag, flag)
     (every bid in bids { is_bid(bid, layers, flag) }) and every lower in 0..layers.size {
       every other in 0..layers[lower].rules.size {
-        if (lower < layer or (lower == layer and other < rule))
-            and layers[lower].rules[other].flags.has(flag) {
+        if is_before(lower, other, layer, rule) and layers[lower].rules[other].flags.has(flag) {
           has_bid_of(bids, lower, other)
         }
       }
