@@ -25,9 +25,12 @@ pub fn compare(old_layers: [Layer], new_layers: [Layer]) -> Comparison {
 
   claim are_totals(result.totals, result.changes)
 
-  // Each listed flag is new and never decided by its rule, and no such flag is missed.
-  claim every listed in result.overridden { is_accurate_listing(old_layers, new_layers, listed) }
-  claim are_listed_up_to(old_layers, new_layers, result.overridden, new_layers.size, 0)
+  // Each of these rules is overridden for just the flags given, and no such rule is missed.
+  claim every overridden in result.overridden {
+    is_accurate_overridden(old_layers, new_layers, overridden)
+  }
+
+  claim has_overridden_up_to(old_layers, new_layers, result.overridden, new_layers.size, 0)
   claim are_in_stack_order(result.overridden)
 
   changes = changes_between(old_layers, new_layers)

@@ -1,4 +1,5 @@
-// Finds the rules with a new flag that other rules wholly override.
+// Finds the overridden rules. A rule is overridden for a flag if that flag is new, and other rules
+// decide it for every one of the rule's devices.
 
 part of quirks
 
@@ -16,8 +17,8 @@ data Setting { layer_name: Text, devices: DeviceRange, flag: Flag, is_set: Bool 
 
 // Lists the rules lowest layer first, and then in their layer's order.
 fn overridden_rules(old_layers: [Layer], new_layers: [Layer]) -> List<Overridden> {
-  claim every listed in result { is_accurate_listing(old_layers, new_layers, listed) }
-  claim are_listed_up_to(old_layers, new_layers, result, new_layers.size, 0)
+  claim every overridden in result { is_accurate_overridden(old_layers, new_layers, overridden) }
+  claim has_overridden_up_to(old_layers, new_layers, result, new_layers.size, 0)
   claim are_in_stack_order(result)
 
   old_settings = settings_in(old_layers)
@@ -25,16 +26,16 @@ fn overridden_rules(old_layers: [Layer], new_layers: [Layer]) -> List<Overridden
 
   var found = List<Overridden>()
   for layer in 0..new_layers.size {
-    invariant are_listed_up_to(old_layers, new_layers, found, layer, 0)
+    invariant has_overridden_up_to(old_layers, new_layers, found, layer, 0)
       and are_in_stack_order(found)
 
     for rule in 0..new_layers[layer].rules.size {
-      invariant every listed in found {
-        is_accurate_listing(old_layers, new_layers, listed)
-          and is_before(listed.layer, listed.rule, layer, rule)
+      invariant every overridden in found {
+        is_accurate_overridden(old_layers, new_layers, overridden)
+          and is_before(overridden.layer, overridden.rule, layer, rule)
       }
 
-      invariant are_listed_up_to(old_layers, new_layers, found, layer, rule)
+      invariant has_overridden_up_to(old_layers, new_layers, found, layer, rule)
         and are_in_stack_order(found)
 
       flags = overridden_flags(new_layers, layer, rule, old_settings, reachable)
@@ -196,7 +197,7 @@ fn winning_decisions(bids: [Bid]) -> Set<Decision> {
 // Claims are written in terms of these definitions, which the code never calls.
 
 // Whether a rule of the new stack has this flag, which is new, and decides it for no device.
-pub spec fn gets_nowhere(
+pub spec fn is_overridden(
   old_layers: [Layer],
   new_layers: [Layer],
   layer: Size,
@@ -237,23 +238,23 @@ pub spec fn is_reachable(layers: [Layer], flag: Flag, decision: Decision) -> Boo
   any device: Device { is_decided(layers, device, flag, decision) }
 }
 
-// Whether it's a real rule, with exactly its flags that get nowhere, in order.
-pub spec fn is_accurate_listing(
+// Whether it's a real rule, with exactly the flags for which it's overridden, in order.
+pub spec fn is_accurate_overridden(
   old_layers: [Layer],
   new_layers: [Layer],
-  listed: Overridden,
+  overridden: Overridden,
 ) -> Bool {
-  Overridden { layer, rule, flags } = listed
+  Overridden { layer, rule, flags } = overridden
   is_in_stack(new_layers, layer, rule)
     and flags.size > 0
     and (every at in 1..flags.size { flags[at - 1] < flags[at] })
     and every flag: Flag {
-      flags.has(flag) == gets_nowhere(old_layers, new_layers, layer, rule, flag)
+      flags.has(flag) == is_overridden(old_layers, new_layers, layer, rule, flag)
     }
 }
 
-// Whether the list has each rule before this one that has a flag which gets nowhere.
-pub spec fn are_listed_up_to(
+// Whether the list has each rule before this one that's overridden for some flag.
+pub spec fn has_overridden_up_to(
   old_layers: [Layer],
   new_layers: [Layer],
   found: [Overridden],
@@ -264,8 +265,8 @@ pub spec fn are_listed_up_to(
     every rule: Size {
       every flag: Flag {
         if is_before(layer, rule, end_layer, end_rule)
-            and gets_nowhere(old_layers, new_layers, layer, rule, flag) {
-          any listed in found { listed.layer == layer and listed.rule == rule }
+            and is_overridden(old_layers, new_layers, layer, rule, flag) {
+          any overridden in found { overridden.layer == layer and overridden.rule == rule }
         }
       }
     }

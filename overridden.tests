@@ -2,7 +2,7 @@ import ./samples { SmallRule, small_layer, small_world }
 
 fn site(lines: [Text]) -> Layer { Layer.parse("site", lines.join("\n")) }
 
-fn listed(old_layers: [Layer], new_layers: [Layer]) -> List<(Size, Size, Text)> {
+fn overridden_in(old_layers: [Layer], new_layers: [Layer]) -> List<(Size, Size, Text)> {
   overridden_rules(old_layers, new_layers).map(it => (it.layer, it.rule, it.flags.join(" ")))
 }
 
@@ -15,18 +15,18 @@ test "a rule is listed with just the new flags that it never decides" {
 test "several rules can override one together, but not if they leave it one device" {
   wide = "0-ffffffff:0-ffffffff +uas"
   most = "0-fffffffe:0-ffffffff -uas"
-  expect listed([], [site([wide, most, "ffffffff:0-ffffffff -uas"])]) == [(0, 0, "uas")]
-  expect listed([], [site([wide, most, "ffffffff:0-fffffffe -uas"])]).is_empty()
+  expect overridden_in([], [site([wide, most, "ffffffff:0-ffffffff -uas"])]) == [(0, 0, "uas")]
+  expect overridden_in([], [site([wide, most, "ffffffff:0-fffffffe -uas"])]).is_empty()
 }
 
 test "deciding a flag counts even where that changes nothing" {
-  expect listed([], [site(["1:1 -uas", "1:0-f -uas"])]).is_empty()
+  expect overridden_in([], [site(["1:1 -uas", "1:0-f -uas"])]).is_empty()
 }
 
 test "a flag isn't new if a layer of the same name had it, wherever it was" {
   top = Layer.parse("top", "0-f:0-f -uas")
   old_layers = [site([]), top, site(["# Moved", "2:2 +other", "1:1 +slow +uas"])]
-  expect listed(old_layers, [site(["1:1 +uas", "1:1 +uas"]), top]).is_empty()
+  expect overridden_in(old_layers, [site(["1:1 +uas", "1:1 +uas"]), top]).is_empty()
 }
 
 test "a flag is new if its layer's name, its ranges or its value differ" {
@@ -39,7 +39,7 @@ test "a flag is new if its layer's name, its ranges or its value differ" {
     site(["1:1 +UAS"]),
   )
 
-  expect listed([old_layer, top], [site(["1:1 +uas"]), top]) == [(0, 0, "uas")]
+  expect overridden_in([old_layer, top], [site(["1:1 +uas"]), top]) == [(0, 0, "uas")]
 }
 
 // Follows the words of the ticket, asking about each device.

@@ -130,8 +130,8 @@ pub proof fn a_comparison_agrees_with_the_answers(
   only_the_answer_is_decided(new_layers, device, flag)  // The same goes for the new stack.
 }
 
-// A new flag is listed as never decided by its rule exactly when no answer traces it to that rule.
-pub proof fn a_fix_never_gets_nowhere_unseen(
+// A rule is reported as overridden for a new flag exactly when no answer traces that flag to it.
+pub proof fn an_overridden_fix_is_always_reported(
   old_layers: [Layer],
   new_layers: [Layer],
   layer: Size,
@@ -190,7 +190,9 @@ pub proof fn no_edit_means_no_changes(layers: [Layer]) {
         and is_decided(layers, corner, change.flag, change.after)
     }
 
-    if comparison.overridden.first() is some(listed) { prove listed.flags.has(listed.flags[0]) }
+    if comparison.overridden.first() is some(overridden) {
+      prove overridden.flags.has(overridden.flags[0])
+    }
   }
 }
 

@@ -167,7 +167,7 @@ test "a comparison can count every device there is" {
   ]
 }
 
-test "a comparison ends with the new rules that get nowhere" {
+test "a comparison ends with the overridden rules" {
   site = layer_named("site", ["0bda:0000-0158 -uas"])
   distribution = layer_named("distribution", [
     "0bda:0150 +uas +no_lpm",
