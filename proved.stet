@@ -231,11 +231,11 @@ pub proof fn no_two_rules_are_cited_alike(name: Str, text: Str, here: Size, ther
   }
 }
 
-// A layer that loaded before there were lists still does, as one rule for each line that holds one.
-pub proof fn an_old_layer_loads_as_it_did(name: Str, text: Str) {
+// A well-formed layer with no lists loads, as one rule for each line that isn't blank or a comment.
+pub proof fn a_line_without_a_list_gives_one_rule(name: Str, text: Str) {
   lines = lines_in(text)
 
-  require every line in lines { was_readable(line) }
+  require every line in lines { is_readable_without_list(line) }
 
   claim not (Layer.parse(name, text) fails _)
   claim if Layer.parse(name, text) returns layer {
@@ -256,7 +256,7 @@ pub proof fn an_old_layer_loads_as_it_did(name: Str, text: Str) {
     words = words_in(line)
     if not is_blank(line) { is_rule(words) and items_in(words[0]).size == 1 }
   } by {
-    if not is_blank(line) { an_old_rule_is_a_rule(words_in(line)) }
+    if not is_blank(line) { a_rule_without_a_list_has_one_item(words_in(line)) }
   }
 }
 
@@ -318,8 +318,8 @@ proof fn a_space_ends_a_number(label: [u8], m: Int, m_rest: [u8], n: Int, n_rest
   claim m == n and m_rest == n_rest
 }
 
-proof fn an_old_rule_is_a_rule(words: [[u8]]) {
-  require was_rule(words)
+proof fn a_rule_without_a_list_has_one_item(words: [[u8]]) {
+  require is_rule_without_list(words)
 
   claim is_rule(words)
   claim words[0].find(':') is some(colon) and items_in(words[0]) == [words[0][colon + 1..]]
@@ -334,20 +334,21 @@ proof fn a_range_has_no_comma(word: [u8]) {
   claim not word.has(',')
 }
 
-// The grammar as it was before there were lists.
-spec fn was_readable(line: [u8]) -> Bool {
-  (is_blank(line) or was_rule(words_in(line)))
+// A line with one product or range after its colon. These definitions look like grammar.stet's, but
+// are kept apart from them, so that a slip in how lists are defined can't change both.
+spec fn is_readable_without_list(line: [u8]) -> Bool {
+  (is_blank(line) or is_rule_without_list(words_in(line)))
     and every code in comment_in(line) { not is_rare_line_break(code) }
 }
 
-spec fn was_rule(words: [[u8]]) -> Bool {
+spec fn is_rule_without_list(words: [[u8]]) -> Bool {
   words.size >= 2
-    and was_devices(words[0])
+    and is_devices_without_list(words[0])
     and are_flags(words[1..])
-    and not was_devices(words[0] + words[1])
+    and not is_devices_without_list(words[0] + words[1])
 }
 
-spec fn was_devices(word: [u8]) -> Bool {
+spec fn is_devices_without_list(word: [u8]) -> Bool {
   word.find(':') is some(colon)
     and ends_in(word[..colon]) is not none
     and ends_in(word[colon + 1..]) is not none
