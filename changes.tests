@@ -1,9 +1,8 @@
-import ./samples { SmallRule, highest_id, layer_of, range_of, rule_of, small_layer }
+import ./samples { SmallRule, highest_id, layer_of, load_layer, range_of, rule_of, small_layer }
 
 fn ranges_changed(old_lines: [Text], new_lines: [Text]) -> List<Text> {
-  old_layer = Layer.parse("site", old_lines.join("\n"))
-  new_layer = Layer.parse("site", new_lines.join("\n"))
-  changes_between([old_layer], [new_layer]).map(change => "{change.devices}")
+  changes = changes_between([load_layer("site", old_lines)], [load_layer("site", new_lines)])
+  changes.map(change => "{change.devices}")
 }
 
 test "a change gives its flag, its direction, its devices and both decisions" {

@@ -1,6 +1,6 @@
-import ./samples { SmallRule, small_layer, small_world }
+import ./samples { SmallRule, load_layer, small_layer, small_world }
 
-fn site(lines: [Text]) -> Layer { Layer.parse("site", lines.join("\n")) }
+fn site(lines: [Text]) -> Layer { load_layer("site", lines) }
 
 fn overridden_in(old_layers: [Layer], new_layers: [Layer]) -> List<(Size, Size, Text)> {
   overridden_rules(old_layers, new_layers).map(it => (it.layer, it.rule, it.flags.join(" ")))

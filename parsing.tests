@@ -86,8 +86,7 @@ test "an error's message names the layer, the line and what's wrong" {
     ("1:1 -UAS +UAS", "the rule both sets and clears 'UAS'"),
   )
 
-  error = refusal("1:1 +fine\n\n{line}\n2:2 +fine") else panic("the line is bad")
-  expect "{error}" == "site line 3: {message}"
+  expect message_for("1:1 +fine\n\n{line}\n2:2 +fine") == "site line 3: {message}"
 }
 
 test "an error's message shows a character that would be invisible, or would act on a terminal" {
@@ -101,8 +100,7 @@ test "an error's message shows a character that would be invisible, or would act
     ("1:1 \u{1b}[2K\u{1b}[Gok", `expected +flag or -flag, but found '\u{1b}[2K\u{1b}[Gok'`),
   )
 
-  error = refusal("1:1 +fine\n{line}") else panic("the line is bad")
-  expect "{error}" == "site line 2: {message}"
+  expect message_for("1:1 +fine\n{line}") == "site line 2: {message}"
 }
 
 test "every message quotes each character as itself or by its code" (before: Char, after: Char) {

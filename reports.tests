@@ -1,4 +1,4 @@
-import ./samples { SmallId, SmallRule, layer_of, rule_of, small_layer, small_world }
+import ./samples { SmallId, SmallRule, layer_of, load_layer, rule_of, small_layer, small_world }
 
 test "an explanation cites the deciding rule of each flag, in order of name" {
   defaults = Layer.parse("defaults", "# Readers\nbda:100-1ff +uas +fix_capacity")
@@ -101,14 +101,12 @@ test "an identifier prints as at least four lower-case digits, and a range of on
   expect "{IdRange.only(u32(id))}" == text
 }
 
-fn layer_named(name: Str, lines: [Text]) -> Layer { Layer.parse(name, lines.join("\n")) }
-
 fn shipped() -> Layer {
-  layer_named("defaults", ["0bda:0100-01ff +fix_capacity +uas", "0bda:0180 -fix_capacity"])
+  load_layer("defaults", ["0bda:0100-01ff +fix_capacity +uas", "0bda:0180 -fix_capacity"])
 }
 
 test "a comparison shows that a wide site rule undoes a shipped fix" {
-  site = layer_named("site", ["0bda:0000-0158 -uas", "0bda:0170-020f +fix_capacity"])
+  site = load_layer("site", ["0bda:0000-0158 -uas", "0bda:0170-020f +fix_capacity"])
   expect compare_report([shipped()], [shipped(), site]) == [
     "fix_capacity turns on for 0bda:0180: was cleared by defaults line 2 (0bda:0180), now set by site line 2 (0bda:0170-020f)",
     "fix_capacity turns on for 0bda:0200-020f: had no rule, now set by site line 2 (0bda:0170-020f)",
@@ -119,19 +117,19 @@ test "a comparison shows that a wide site rule undoes a shipped fix" {
 }
 
 test "a comparison is empty if only the deciding rules differ" {
-  swapped = layer_named("defaults", [
+  swapped = load_layer("defaults", [
     "# Readers",
     "0bda:0180 -fix_capacity",
     "0bda:0100-01ff +fix_capacity +uas",
   ])
-  site = layer_named("site", ["0bda:0150 +uas -fix_capacty"])
+  site = load_layer("site", ["0bda:0150 +uas -fix_capacty"])
   expect compare_report([], []).is_empty()
   expect compare_report([shipped()], [swapped]).is_empty()
   expect compare_report([shipped()], [shipped(), site]).is_empty()
 }
 
 test "a comparison joins only the vendors whose runs are the same" {
-  site = layer_named("site", ["0001-0004:0010-001f +uas", "0002:0014 -uas"])
+  site = load_layer("site", ["0001-0004:0010-001f +uas", "0002:0014 -uas"])
   expect compare_report([], [site]) == [
     "uas turns on for 0001:0010-001f: had no rule, now set by site line 1 (0001-0004:0010-001f)",
     "uas turns on for 0002:0010-0013: had no rule, now set by site line 1 (0001-0004:0010-001f)",
@@ -142,7 +140,7 @@ test "a comparison joins only the vendors whose runs are the same" {
 }
 
 test "a comparison doesn't join the runs of different rules" {
-  site = layer_named("site", ["0001-0003:0000-000f +uas", "0002:0010 +uas", "0004:0000-000f +uas"])
+  site = load_layer("site", ["0001-0003:0000-000f +uas", "0002:0010 +uas", "0004:0000-000f +uas"])
   expect compare_report([], [site]) == [
     "uas turns on for 0001-0003:0000-000f: had no rule, now set by site line 1 (0001-0003:0000-000f)",
     "uas turns on for 0002:0010: had no rule, now set by site line 2 (0002:0010)",
@@ -152,8 +150,8 @@ test "a comparison doesn't join the runs of different rules" {
 }
 
 test "a comparison shows that a widened rule is no longer the narrower one" {
-  before = layer_named("site", ["0bda:0000-00ff +uas", "0bda:00f0-010f -uas"])
-  after = layer_named("site", ["0bda:0000-00ff +uas", "0bda:00f0-01ff -uas"])
+  before = load_layer("site", ["0bda:0000-00ff +uas", "0bda:00f0-010f -uas"])
+  after = load_layer("site", ["0bda:0000-00ff +uas", "0bda:00f0-01ff -uas"])
   expect compare_report([before], [after]) == [
     "uas turns on for 0bda:00f0-00ff: was cleared by site line 2 (0bda:00f0-010f), now set by site line 1 (0bda:0000-00ff)",
     "uas in all: 16 on, 0 off",
@@ -161,15 +159,15 @@ test "a comparison shows that a widened rule is no longer the narrower one" {
 }
 
 test "a comparison can count every device there is" {
-  expect compare_report([layer_named("site", ["0-ffffffff:0-ffffffff +uas"])], []) == [
+  expect compare_report([load_layer("site", ["0-ffffffff:0-ffffffff +uas"])], []) == [
     "uas turns off for 0000-ffffffff:0000-ffffffff: was set by site line 1 (0000-ffffffff:0000-ffffffff), now has no rule",
     "uas in all: 0 on, 18446744073709551616 off",
   ]
 }
 
 test "a comparison ends with the overridden rules" {
-  site = layer_named("site", ["0bda:0000-0158 -uas"])
-  distribution = layer_named("distribution", [
+  site = load_layer("site", ["0bda:0000-0158 -uas"])
+  distribution = load_layer("distribution", [
     "0bda:0150 +uas +no_lpm",
     "1b21:0010-0011 -slow -Wake",
     "1b21:0010 -slow -Wake",
@@ -189,7 +187,7 @@ test "a comparison ends with the overridden rules" {
 test "a comparison cites each rule from its own stack, by its number if it was built in code" {
   built =
     layer_of([rule_of((1, 1), (1, 1), [("a", true)]), rule_of((1, 1), (1, 1), [("a", false)])])
-  expect compare_report([layer_named("none", []), layer_named("site", ["", "", "1:1 +a"])], [built])
+  expect compare_report([load_layer("none", []), load_layer("site", ["", "", "1:1 +a"])], [built])
     == [
       "a turns off for 0001:0001: was set by site line 3 (0001:0001), now cleared by sample rule 2 (0001:0001)",
       "a in all: 0 on, 1 off",
@@ -199,11 +197,11 @@ test "a comparison cites each rule from its own stack, by its number if it was b
 
 test "a comparison of 10,000 rules has a line for each change and each total" {
   has_one_vendor = each(false, true)
-  defaults = layer_named("defaults", List.filled_by(10_000, n => {
+  defaults = load_layer("defaults", List.filled_by(10_000, n => {
     "{(if has_one_vendor { 0xbda } else { n }).hex(4)}:{n.hex(4)} +q{n % 50}"
   }))
 
-  report = compare_report([defaults], [defaults, layer_named("site", ["0000-ffff:0000-ffff -q0"])])
+  report = compare_report([defaults], [defaults, load_layer("site", ["0000-ffff:0000-ffff -q0"])])
   first = if has_one_vendor { "0bda:0000" } else { "0000:0000" }
   expect report.size == 201
   expect report[0]
@@ -213,7 +211,7 @@ test "a comparison of 10,000 rules has a line for each change and each total" {
 }
 
 test "a list's rule is cited by its line, with its own item alone" {
-  site = layer_named("site", [
+  site = load_layer("site", [
     "# Card readers",
     "0bda:0139,0x129,0150-015F +fix_capacity -uas # Three families",
   ])
@@ -232,7 +230,7 @@ fn uas_for(layer: Layer, device: Str) -> Decision? {
 }
 
 test "a list's rule is as narrow as its own item, and conflicts by itself" {
-  site = layer_named("site", ["0bda:0150,0200-02ff +uas", "0bda:0150-015f,0200-020f -uas"])
+  site = load_layer("site", ["0bda:0150,0200-02ff +uas", "0bda:0150-015f,0200-020f -uas"])
   expect uas_for(site, "0bda:0150") == Decision { is_set: true, layer: 0, rule: 0 }
   expect uas_for(site, "0bda:0151") == Decision { is_set: false, layer: 0, rule: 2 }
   expect uas_for(site, "0bda:0200") == Decision { is_set: false, layer: 0, rule: 3 }
@@ -244,8 +242,8 @@ test "a list's rule is as narrow as its own item, and conflicts by itself" {
 }
 
 test "a comparison takes a list's items as separate rules" {
-  listed = layer_named("site", ["0001-0002:0010,0011 +uas"])
-  apart = layer_named("site", ["0001-0002:0010 +uas", "0001-0002:0011 +uas"])
+  listed = load_layer("site", ["0001-0002:0010,0011 +uas"])
+  apart = load_layer("site", ["0001-0002:0010 +uas", "0001-0002:0011 +uas"])
   expect compare_report([apart], [listed]).is_empty()
   expect compare_report([], [listed]) == [
     "uas turns on for 0001-0002:0010: had no rule, now set by site line 1 (0001-0002:0010)",
@@ -255,7 +253,7 @@ test "a comparison takes a list's items as separate rules" {
 }
 
 test "a repeated item is two rules, and the later one decides" {
-  site = layer_named("site", ["0bda:0150,0150 +uas"])
+  site = load_layer("site", ["0bda:0150,0150 +uas"])
   expect site.rules.size == 2
   expect uas_for(site, "0bda:0150") == Decision { is_set: true, layer: 0, rule: 1 }
   expect lint_report(site).is_empty()
@@ -267,14 +265,14 @@ test "a repeated item is two rules, and the later one decides" {
 }
 
 test "the lint's report tells a repeated item's rules apart" {
-  expect lint_report(layer_named("site", ["0bda:0150,0150 +uas", "0bda:0150 -uas"])) == [
+  expect lint_report(load_layer("site", ["0bda:0150,0150 +uas", "0bda:0150 -uas"])) == [
     "site: line 1 item 1 (0bda:0150) and line 2 (0bda:0150) disagree on uas for 0bda:0150",
     "site: line 1 item 2 (0bda:0150) and line 2 (0bda:0150) disagree on uas for 0bda:0150",
   ]
 }
 
 test "only repeated items are numbered, however they're spelled, and every item is counted" {
-  site = layer_named("site", ["# Readers", "0bda:0150,0139,0x150,0150-0151,0150-0150 +uas"])
+  site = load_layer("site", ["# Readers", "0bda:0150,0139,0x150,0150-0151,0150-0150 +uas"])
   expect explain([site], Device.parse("0bda:0150"))
     == ["uas is set by site line 2 item 5 (0bda:0150)"]
 
@@ -289,7 +287,7 @@ test "only repeated items are numbered, however they're spelled, and every item 
 }
 
 test "an item that's only repeated on another line has no number" {
-  site = layer_named("site", ["0bda:0150,0151 +uas", "0bda:0150,0152 +uas"])
+  site = load_layer("site", ["0bda:0150,0151 +uas", "0bda:0150,0152 +uas"])
   expect compare_report([], [site]) == [
     "uas turns on for 0bda:0150: had no rule, now set by site line 2 (0bda:0150)",
     "uas turns on for 0bda:0151: had no rule, now set by site line 1 (0bda:0151)",
@@ -300,20 +298,20 @@ test "an item that's only repeated on another line has no number" {
 }
 
 test "a repeated item is numbered under the old stack too" {
-  expect compare_report([layer_named("site", ["0001-0002:0010-001f,10-1F +uas"])], []) == [
+  expect compare_report([load_layer("site", ["0001-0002:0010-001f,10-1F +uas"])], []) == [
     "uas turns off for 0001-0002:0010-001f: was set by site line 1 item 2 (0001-0002:0010-001f), now has no rule",
     "uas in all: 0 on, 32 off",
   ]
 }
 
 test "an item's number doesn't make its flag new" {
-  once = layer_named("site", ["0bda:0150 +uas"])
-  twice = layer_named("site", ["0bda:0150,0150 +uas"])
+  once = load_layer("site", ["0bda:0150 +uas"])
+  twice = load_layer("site", ["0bda:0150,0150 +uas"])
   expect compare_report([once], [twice]).is_empty()
 }
 
 test "an item keeps its number when a program reorders or drops rules" {
-  var site = layer_named("site", ["0bda:0139,0150,0150 +uas"])
+  var site = load_layer("site", ["0bda:0139,0150,0150 +uas"])
   reader = Device.parse("0bda:0150")
   site.rules.reverse()
   expect uas_for(site, "0bda:0150") == Decision { is_set: true, layer: 0, rule: 1 }
@@ -339,7 +337,7 @@ fn SmallItem.spelling(self) -> Text {
 test "each rule of any text has a citation of its own, which leads to its item" (
   lists: [List<SmallItem>],
 ) {
-  layer = layer_named("site", lists.map(items => {
+  layer = load_layer("site", lists.map(items => {
     if items.is_empty() { "" } else { "1:{items.map(item => item.spelling()).join(",")} +uas" }
   }))
 
@@ -364,14 +362,14 @@ test "each rule of any text has a citation of its own, which leads to its item" 
 
 test "a list of 10,000 products is 10,000 rules" {
   products = List.filled_by(10_000, n => (2 * n).hex(4))
-  site = layer_named("site", ["0bda:{products.join(",")} +uas"])
+  site = load_layer("site", ["0bda:{products.join(",")} +uas"])
   expect site.rules.size == 10_000
   expect uas_for(site, "0bda:4e1e") == Decision { is_set: true, layer: 0, rule: 9_999 }
   expect resolve([site], Device.parse("0bda:4e1d")).decisions.is_empty()
 }
 
 test "the lint's report has a line for each pair of two lines' repeated items" {
-  expect lint_report(layer_named("site", ["0bda:0150,0150 +uas", "0bda:0139,0150,0150 -uas"])) == [
+  expect lint_report(load_layer("site", ["0bda:0150,0150 +uas", "0bda:0139,0150,0150 -uas"])) == [
     "site: line 1 item 1 (0bda:0150) and line 2 item 2 (0bda:0150) disagree on uas for 0bda:0150",
     "site: line 1 item 1 (0bda:0150) and line 2 item 3 (0bda:0150) disagree on uas for 0bda:0150",
     "site: line 1 item 2 (0bda:0150) and line 2 item 2 (0bda:0150) disagree on uas for 0bda:0150",
@@ -380,8 +378,8 @@ test "the lint's report has a line for each pair of two lines' repeated items" {
 }
 
 test "a comparison shows what reordering the layers does" {
-  defaults = layer_named("defaults", ["0bda:0150 +uas"])
-  site = layer_named("site", ["0bda:0150 -uas"])
+  defaults = load_layer("defaults", ["0bda:0150 +uas"])
+  site = load_layer("site", ["0bda:0150 -uas"])
   expect compare_report([defaults, site], [site, defaults]) == [
     "uas turns on for 0bda:0150: was cleared by site line 1 (0bda:0150), now set by defaults line 1 (0bda:0150)",
     "uas in all: 1 on, 0 off",
@@ -389,8 +387,8 @@ test "a comparison shows what reordering the layers does" {
 }
 
 test "a change cites each stack's repeated item by its own number" {
-  before = layer_named("site", ["0bda:0150,0150 +uas"])
-  after = layer_named("site", ["0bda:0139,0150,0150 -uas"])
+  before = load_layer("site", ["0bda:0150,0150 +uas"])
+  after = load_layer("site", ["0bda:0139,0150,0150 -uas"])
   expect compare_report([before], [after]) == [
     "uas turns off for 0bda:0150: was set by site line 1 item 2 (0bda:0150), now cleared by site line 1 item 3 (0bda:0150)",
     "uas in all: 0 on, 1 off",

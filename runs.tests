@@ -1,6 +1,8 @@
+import ./samples { load_layer }
+
 // Gives each run's first product, its last, and the position of its deciding rule.
 fn runs_in(lines: [Text]) -> List<(Id, Id, Size?)> {
-  bids = bids_by_flag([Layer.parse("site", lines.join("\n"))])["uas"]
+  bids = bids_by_flag([load_layer("site", lines)])["uas"]
   active =
     List.filled_by(bids.size, at => Size(at)).sorted_by(at => bids[at].devices.products.first)
   runs_of(bids, active).map(run => (run.products.first, run.products.last, run.decision?.rule))

@@ -16,6 +16,8 @@ pub fn rule_of(vendors: (Id, Id), products: (Id, Id), flags: List<(Text, Bool)>)
 
 pub fn layer_of(rules: List<Rule>) -> Layer { Layer { name: "sample", rules } }
 
+pub fn load_layer(name: Str, lines: [Text]) -> Layer { Layer.parse(name, lines.join("\n")) }
+
 // Generated rules live in a world of 16 devices and two flags, so that they often overlap and tie.
 pub type SmallId = u32 where it <= 3
 

@@ -9,8 +9,8 @@ const wide_count = 100
 const flags: List<Text> = ["uas", "fix_capacity", "no_lpm", "slow", "wake"]
 
 fn main() {
-  old_layer = layer_of(0, "-")
-  new_layer = layer_of(1, "+")
+  old_layer = nested_layer(0, "-")
+  new_layer = nested_layer(1, "+")
 
   start = Clock.monotonic()
   report = quirks.compare_report([old_layer], [new_layer])
@@ -29,7 +29,7 @@ fn main() {
 
 // Each single device has a vendor of its own, with a gap on either side. The wide rules are nested,
 // and their ends fall between those of the other stack.
-fn layer_of(side: Int, wide_sign: Str) -> Layer {
+fn nested_layer(side: Int, wide_sign: Str) -> Layer {
   singles = List.filled_by(single_count, n => {
     device = "{(4 * n + 2 * side).hex(4)}:{(8 + n * 7919 % 0xfff0).hex(4)}"
     line_of(device, if wide_sign == "+" { "-" } else { "+" })

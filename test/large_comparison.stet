@@ -18,8 +18,8 @@ fn main() {
 // rules that span every vendor, each for its own products, which the old stack clears and the new
 // one sets.
 fn check_comparison(flags: [Text], device: fn(Int) -> Text) {
-  old_layer = layer_of(List.filled_by(single_count, n => device(2 * n)), flags, "-")
-  new_layer = layer_of(List.filled_by(single_count, n => device(2 * n + 1)), flags, "+")
+  old_layer = singles_and_wides(List.filled_by(single_count, n => device(2 * n)), flags, "-")
+  new_layer = singles_and_wides(List.filled_by(single_count, n => device(2 * n + 1)), flags, "+")
 
   start = Clock.monotonic()
   report = quirks.compare_report([old_layer], [new_layer])
@@ -57,7 +57,7 @@ fn expected_lines(flag: Str, device: fn(Int) -> Text) -> List<Text> {
   expected
 }
 
-fn layer_of(devices: [Text], flags: [Text], wide_sign: Str) -> Layer {
+fn singles_and_wides(devices: [Text], flags: [Text], wide_sign: Str) -> Layer {
   singles = devices.map(device => "{device} +{flags.join(" +")}")
   wide_flags = flags.map(flag => "{wide_sign}{flag}").join(" ")
   wides = List.filled_by(wide_count, n => "{wide_range(n)} {wide_flags}")
