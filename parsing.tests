@@ -424,3 +424,12 @@ test "CR CR LF is two line endings" {
   expect message_for("1:1 +a\r\r\n1:2 +a\r\r\n1:3\r\r\n")
     == "site line 5: the rule doesn't set or clear any flag"
 }
+
+test "a list of 10,000 products is 10,000 rules" {
+  products = List.filled_by(10_000, n => (2 * n).hex(4))
+  site = Layer.parse("site", "0bda:{products.join(",")} +uas")
+  expect site.rules.size == 10_000
+  expect resolve([site], Device.parse("0bda:4e1e")).decisions.get("uas")
+    == Decision { is_set: true, layer: 0, rule: 9_999 }
+  expect resolve([site], Device.parse("0bda:4e1d")).decisions.is_empty()
+}

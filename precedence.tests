@@ -1,8 +1,14 @@
-import ./samples { SmallRule, devices_in, highest_id, layer_of, rule_of, small_layer, small_world }
+import ./samples {
+  SmallRule, devices_in, highest_id, layer_of, load_layer, rule_of, small_layer, small_world,
+}
 
 const reader = Device { vendor: 5, product: 5 }
 
 fn decide(layers: [Layer], flag: Str) -> Decision? { resolve(layers, reader).decisions.get(flag) }
+
+fn uas_for(layer: Layer, device: Str) -> Decision? {
+  resolve([layer], Device.parse(device)).decisions.get("uas")
+}
 
 test "a device that no rule matches has no flags" {
   expect resolve([], reader).decisions.is_empty()
@@ -47,6 +53,37 @@ test "a rule for every device is the widest of all" {
   everything = rule_of((0, highest_id), (0, highest_id), [("a", false)])
   nearly = rule_of((0, highest_id), (1, highest_id), [("a", true)])
   expect decide([layer_of([nearly, everything])], "a")?.rule == 0
+}
+
+test "a list's item decides every flag for its own products, and none for those between items" {
+  site = load_layer("site", [
+    "# Card readers",
+    "0bda:0139,0x129,0150-015F +fix_capacity -uas # Three families",
+  ])
+
+  expect resolve([site], Device.parse("0bda:0130")).decisions.is_empty()
+  decisions = resolve([site], Device.parse("0bda:0155")).decisions
+  expect decisions.values().map(decision => decision.rule) == [2, 2]
+}
+
+test "a list's rule is as narrow as its own item" {
+  site = load_layer("site", ["0bda:0150,0200-02ff +uas", "0bda:0150-015f,0200-020f -uas"])
+  expect uas_for(site, "0bda:0150") == Decision { is_set: true, layer: 0, rule: 0 }
+  expect uas_for(site, "0bda:0151") == Decision { is_set: false, layer: 0, rule: 2 }
+  expect uas_for(site, "0bda:0200") == Decision { is_set: false, layer: 0, rule: 3 }
+  expect uas_for(site, "0bda:0210") == Decision { is_set: true, layer: 0, rule: 1 }
+}
+
+test "a repeated item is two rules, and the later one decides" {
+  site = load_layer("site", ["0bda:0150,0150 +uas"])
+  expect site.rules.size == 2
+  expect uas_for(site, "0bda:0150") == Decision { is_set: true, layer: 0, rule: 1 }
+}
+
+test "a tie goes to the later rule, and not to the higher item number" {
+  var site = load_layer("site", ["0bda:0139,0150,0150 +uas"])
+  site.rules.reverse()
+  expect uas_for(site, "0bda:0150") == Decision { is_set: true, layer: 0, rule: 1 }
 }
 
 test "a later list beats an exception that a range of the same products doesn't" {

@@ -216,25 +216,14 @@ test "a list's rule is cited by its line, with its own item alone" {
     "0bda:0139,0x129,0150-015F +fix_capacity -uas # Three families",
   ])
 
-  expect resolve([site], Device.parse("0bda:0130")).decisions.is_empty()
-  reader = Device.parse("0bda:0155")
-  expect resolve([site], reader).decisions.values().map(decision => decision.rule) == [2, 2]
-  expect explain([site], reader) == [
+  expect explain([site], Device.parse("0bda:0155")) == [
     "fix_capacity is set by site line 2 (0bda:0150-015f)",
     "uas is cleared by site line 2 (0bda:0150-015f)",
   ]
 }
 
-fn uas_for(layer: Layer, device: Str) -> Decision? {
-  resolve([layer], Device.parse(device)).decisions.get("uas")
-}
-
-test "a list's rule is as narrow as its own item, and conflicts by itself" {
+test "each of a list's rules conflicts by itself" {
   site = load_layer("site", ["0bda:0150,0200-02ff +uas", "0bda:0150-015f,0200-020f -uas"])
-  expect uas_for(site, "0bda:0150") == Decision { is_set: true, layer: 0, rule: 0 }
-  expect uas_for(site, "0bda:0151") == Decision { is_set: false, layer: 0, rule: 2 }
-  expect uas_for(site, "0bda:0200") == Decision { is_set: false, layer: 0, rule: 3 }
-  expect uas_for(site, "0bda:0210") == Decision { is_set: true, layer: 0, rule: 1 }
   expect lint_report(site) == [
     "site: line 1 (0bda:0150) and line 2 (0bda:0150-015f) disagree on uas for 0bda:0150",
     "site: line 1 (0bda:0200-02ff) and line 2 (0bda:0200-020f) disagree on uas for 0bda:0200-020f",
@@ -252,10 +241,8 @@ test "a comparison takes a list's items as separate rules" {
   ]
 }
 
-test "a repeated item is two rules, and the later one decides" {
+test "a repeated item is no conflict, but a comparison shows that its first rule is overridden" {
   site = load_layer("site", ["0bda:0150,0150 +uas"])
-  expect site.rules.size == 2
-  expect uas_for(site, "0bda:0150") == Decision { is_set: true, layer: 0, rule: 1 }
   expect lint_report(site).is_empty()
   expect compare_report([], [site]) == [
     "uas turns on for 0bda:0150: had no rule, now set by site line 1 item 2 (0bda:0150)",
@@ -314,7 +301,6 @@ test "an item keeps its number when a program reorders or drops rules" {
   var site = load_layer("site", ["0bda:0139,0150,0150 +uas"])
   reader = Device.parse("0bda:0150")
   site.rules.reverse()
-  expect uas_for(site, "0bda:0150") == Decision { is_set: true, layer: 0, rule: 1 }
   expect explain([site], reader) == ["uas is set by site line 1 item 2 (0bda:0150)"]
 
   site.rules.truncate(1)
@@ -358,14 +344,6 @@ test "each rule of any text has a citation of its own, which leads to its item" 
 
   expect Set.of(explanations).size == layer.rules.size
   expect explanations == expected
-}
-
-test "a list of 10,000 products is 10,000 rules" {
-  products = List.filled_by(10_000, n => (2 * n).hex(4))
-  site = load_layer("site", ["0bda:{products.join(",")} +uas"])
-  expect site.rules.size == 10_000
-  expect uas_for(site, "0bda:4e1e") == Decision { is_set: true, layer: 0, rule: 9_999 }
-  expect resolve([site], Device.parse("0bda:4e1d")).decisions.is_empty()
 }
 
 test "the lint's report has a line for each pair of two lines' repeated items" {
