@@ -1,5 +1,5 @@
-// Short ways for tests to build ranges, rules and layers.
-import ./quirks { Device, DeviceRange, Id, IdRange, Layer, Rule }
+// Short ways for tests to build ranges, rules and layers, and to see why a layer is refused.
+import ./quirks { Device, DeviceRange, Id, IdRange, Layer, ParseError, Rule }
 
 pub const highest_id: Id = 0xffff_ffff
 
@@ -17,6 +17,14 @@ pub fn rule_of(vendors: (Id, Id), products: (Id, Id), flags: List<(Text, Bool)>)
 pub fn layer_of(rules: List<Rule>) -> Layer { Layer { name: "sample", rules } }
 
 pub fn load_layer(name: Str, lines: [Text]) -> Layer { Layer.parse(name, lines.join("\n")) }
+
+// Returns the error that a layer named "site" gets for this text, or none if it loads.
+pub fn refusal(text: Str) -> ParseError? {
+  _ = Layer.parse("site", text) catch error { return error }
+  none
+}
+
+pub fn message_for(text: Str) -> Text? { refusal(text).map(error => "{error}") }
 
 // Generated rules live in a world of 16 devices and two flags, so that they often overlap and tie.
 pub type SmallId = u32 where it <= 3
