@@ -5,43 +5,6 @@ fn ranges_changed(old_lines: [Text], new_lines: [Text]) -> List<Text> {
   changes.map(change => "{change.devices}")
 }
 
-test "a change gives its flag, its direction, its devices and both decisions" {
-  lower = layer_of([rule_of((1, 2), (1, 4), [("a", true)])])
-  higher = layer_of([rule_of((7, 7), (7, 7), []), rule_of((2, 3), (3, 9), [("a", false)])])
-  expect changes_between([lower], [lower, higher]) == [
-    Change {
-      flag: "a",
-      turns_on: false,
-      devices: range_of((2, 2), (3, 4)),
-      before: Decision { is_set: true, layer: 0, rule: 0 },
-      after: Decision { is_set: false, layer: 1, rule: 1 },
-    },
-  ]
-}
-
-test "vendors are joined past another rule's edge, but not across a gap" {
-  expect ranges_changed([], ["1-5:0-3 +uas", "3:9 +uas"]) == ["0001-0005:0000-0003", "0003:0009"]
-  expect ranges_changed(["3:0-f +uas"], ["1-5:0-3 +uas", "3:4-f +uas"])
-    == ["0001-0002:0000-0003", "0004-0005:0000-0003"]
-}
-
-test "of two rules that read alike, a change cites the one that decides" {
-  layer = Layer.parse("site", "1:1 +uas")
-  expect changes_between([], [layer, layer]).map(change => change.after?.layer) == [1]
-}
-
-test "neighbors aren't joined if only their old rules differ" {
-  expect ranges_changed(["1:1 -uas", "1:2 -uas", "2:1 -uas"], ["1-2:1-2 +uas"])
-    == ["0001:0001", "0001:0002", "0002:0001", "0002:0002"]
-}
-
-test "flags come in byte order, whichever stack names them" {
-  old_layer = Layer.parse("site", "1:1 +uas +Wake +f9")
-  new_layer = Layer.parse("site", "1:1 +slow +f10 +UAS")
-  expect changes_between([old_layer], [new_layer]).map(change => change.flag)
-    == ["UAS", "Wake", "f10", "f9", "slow", "uas"]
-}
-
 // Follows the words of the ticket, asking about each device of a square, four identifiers each way.
 fn model_changes(old_layers: [Layer], new_layers: [Layer], corner: Id) -> List<Change> {
   var changes = List<Change>()
@@ -105,6 +68,43 @@ fn moved(stack: [List<SmallRule>], corner: Id) -> List<Layer> {
 
     Rule { ..rule, devices }
   })))
+}
+
+test "a change gives its flag, its direction, its devices and both decisions" {
+  lower = layer_of([rule_of((1, 2), (1, 4), [("a", true)])])
+  higher = layer_of([rule_of((7, 7), (7, 7), []), rule_of((2, 3), (3, 9), [("a", false)])])
+  expect changes_between([lower], [lower, higher]) == [
+    Change {
+      flag: "a",
+      turns_on: false,
+      devices: range_of((2, 2), (3, 4)),
+      before: Decision { is_set: true, layer: 0, rule: 0 },
+      after: Decision { is_set: false, layer: 1, rule: 1 },
+    },
+  ]
+}
+
+test "vendors are joined past another rule's edge, but not across a gap" {
+  expect ranges_changed([], ["1-5:0-3 +uas", "3:9 +uas"]) == ["0001-0005:0000-0003", "0003:0009"]
+  expect ranges_changed(["3:0-f +uas"], ["1-5:0-3 +uas", "3:4-f +uas"])
+    == ["0001-0002:0000-0003", "0004-0005:0000-0003"]
+}
+
+test "of two rules that read alike, a change cites the one that decides" {
+  layer = Layer.parse("site", "1:1 +uas")
+  expect changes_between([], [layer, layer]).map(change => change.after?.layer) == [1]
+}
+
+test "neighbors aren't joined if only their old rules differ" {
+  expect ranges_changed(["1:1 -uas", "1:2 -uas", "2:1 -uas"], ["1-2:1-2 +uas"])
+    == ["0001:0001", "0001:0002", "0002:0001", "0002:0002"]
+}
+
+test "flags come in byte order, whichever stack names them" {
+  old_layer = Layer.parse("site", "1:1 +uas +Wake +f9")
+  new_layer = Layer.parse("site", "1:1 +slow +f10 +UAS")
+  expect changes_between([old_layer], [new_layer]).map(change => change.flag)
+    == ["UAS", "Wake", "f10", "f9", "slow", "uas"]
 }
 
 test "the changes agree with the model" (before: [List<SmallRule>], after: [List<SmallRule>]) {

@@ -6,6 +6,37 @@ fn overridden_in(old_layers: [Layer], new_layers: [Layer]) -> List<(Size, Size, 
   overridden_rules(old_layers, new_layers).map(it => (it.layer, it.rule, it.flags.join(" ")))
 }
 
+// Follows the words of the ticket, asking about each device.
+fn model_overridden(old_layers: [Layer], new_layers: [Layer]) -> List<Overridden> {
+  answers = small_world().map(device => resolve(new_layers, device).decisions)
+  var expected = List<Overridden>()
+  for layer, Layer { name, rules } in new_layers {
+    old_rules = old_layers.filter(it => it.name == name).flat_map(it => it.rules)
+    for at, rule in rules {
+      flags = rule.flags.keys().filter(flag => {
+        not old_rules.any(
+          it => it.devices == rule.devices and it.flags.get(flag) == rule.flags[flag]
+        )
+          and not answers.any(
+            it => it.get(flag) is some(by) and by.layer == layer and by.rule == at
+          )
+      })
+
+      if flags.size > 0 {
+        expected.push(Overridden { layer, rule: at, flags: flags.sorted() })
+      }
+    }
+  }
+
+  expected
+}
+
+fn named_stack(layers: [(Bool, List<SmallRule>)]) -> List<Layer> {
+  layers.map(((is_site, rules)) => {
+    Layer { ..small_layer(rules), name: if is_site { "site" } else { "defaults" } }
+  })
+}
+
 test "a rule is listed with just the new flags that it never decides" {
   lower = Layer.parse("defaults", "9:9 +uas\n1:1 +uas +slow -Wake +kept")
   expect overridden_rules([], [lower, site(["0-5:0-5 +uas -slow +Wake"])])
@@ -40,37 +71,6 @@ test "a flag is new if its layer's name, its ranges or its value differ" {
   )
 
   expect overridden_in([old_layer, top], [site(["1:1 +uas"]), top]) == [(0, 0, "uas")]
-}
-
-// Follows the words of the ticket, asking about each device.
-fn model_overridden(old_layers: [Layer], new_layers: [Layer]) -> List<Overridden> {
-  answers = small_world().map(device => resolve(new_layers, device).decisions)
-  var expected = List<Overridden>()
-  for layer, Layer { name, rules } in new_layers {
-    old_rules = old_layers.filter(it => it.name == name).flat_map(it => it.rules)
-    for at, rule in rules {
-      flags = rule.flags.keys().filter(flag => {
-        not old_rules.any(
-          it => it.devices == rule.devices and it.flags.get(flag) == rule.flags[flag]
-        )
-          and not answers.any(
-            it => it.get(flag) is some(by) and by.layer == layer and by.rule == at
-          )
-      })
-
-      if flags.size > 0 {
-        expected.push(Overridden { layer, rule: at, flags: flags.sorted() })
-      }
-    }
-  }
-
-  expected
-}
-
-fn named_stack(layers: [(Bool, List<SmallRule>)]) -> List<Layer> {
-  layers.map(((is_site, rules)) => {
-    Layer { ..small_layer(rules), name: if is_site { "site" } else { "defaults" } }
-  })
 }
 
 test "the overridden rules agree with the model" (

@@ -10,6 +10,25 @@ fn uas_for(layer: Layer, device: Str) -> Decision? {
   resolve([layer], Device.parse(device)).decisions.get("uas")
 }
 
+// Follows the words of SPEC.md, one flag at a time.
+fn model_decision(layers: [Layer], device: Device, flag: Str) -> Decision? {
+  for layer in reverse 0..layers.size {
+    var candidates = List<(Int, Decision)>()
+    for at, rule in layers[layer].rules {
+      devices = devices_in(rule.devices)
+      if devices.has(device) and rule.flags.get(flag) is some(is_set) {
+        candidates.push((devices.size, Decision { is_set, layer, rule: at }))
+      }
+    }
+
+    if candidates.map(candidate => candidate.0).min() is some(narrowest) {
+      return candidates.last_where(candidate => candidate.0 == narrowest)?.1
+    }
+  }
+
+  none
+}
+
 test "a device that no rule matches has no flags" {
   expect resolve([], reader).decisions.is_empty()
   others =
@@ -94,25 +113,6 @@ test "a later list beats an exception that a range of the same products doesn't"
 
   site = Layer.parse("site", "0bda:0150 -uas\n0bda:{products} +uas")
   expect explain([site], Device.parse("0bda:0150")) == [explanation]
-}
-
-// Follows the words of SPEC.md, one flag at a time.
-fn model_decision(layers: [Layer], device: Device, flag: Str) -> Decision? {
-  for layer in reverse 0..layers.size {
-    var candidates = List<(Int, Decision)>()
-    for at, rule in layers[layer].rules {
-      devices = devices_in(rule.devices)
-      if devices.has(device) and rule.flags.get(flag) is some(is_set) {
-        candidates.push((devices.size, Decision { is_set, layer, rule: at }))
-      }
-    }
-
-    if candidates.map(candidate => candidate.0).min() is some(narrowest) {
-      return candidates.last_where(candidate => candidate.0 == narrowest)?.1
-    }
-  }
-
-  none
 }
 
 test "every answer agrees with the model" (low: [SmallRule], mid: [SmallRule], top: [SmallRule]) {
