@@ -5,7 +5,8 @@ fn ranges_changed(old_lines: [Text], new_lines: [Text]) -> List<Text> {
   changes.map(change => "{change.devices}")
 }
 
-// Follows the words of the ticket, asking about each device of a square, four identifiers each way.
+// Forms changes from runs as NOTES.md describes, by asking about each device of a square that has
+// four identifiers each way.
 fn model_changes(old_layers: [Layer], new_layers: [Layer], corner: Id) -> List<Change> {
   var changes = List<Change>()
   for flag in ["a", "b"] {

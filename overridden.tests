@@ -6,7 +6,8 @@ fn overridden_in(old_layers: [Layer], new_layers: [Layer]) -> List<(Size, Size, 
   overridden_rules(old_layers, new_layers).map(it => (it.layer, it.rule, it.flags.join(" ")))
 }
 
-// Follows the words of the ticket, asking about each device.
+// Finds the new flags that a rule never decides as README.md describes, by asking about each
+// device.
 fn model_overridden(old_layers: [Layer], new_layers: [Layer]) -> List<Overridden> {
   answers = small_world().map(device => resolve(new_layers, device).decisions)
   var expected = List<Overridden>()
