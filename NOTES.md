@@ -20,31 +20,25 @@ None.
 ## Other rules
 ### Loading
 - A line is refused if it has no flags, or both sets and clears one. Repeating a flag with the same sign is allowed.
-- Flag names are case-sensitive, and there's no list of known flags, so a misspelled name is a new flag.
-- There's no `*` for "any identifier", since how narrow it is would depend on the bus. Write `0000-ffff`.
 - An identifier may start with `0x`.
-- Lines may end in LF, CR LF or CR, so CR CR LF is two line endings.
 - One or two byte order marks at the start of a layer are ignored. A third is part of the first line.
 - Outside a comment, a form feed is white space, and a vertical tab, U+0085, U+2028 or U+2029 is part of a word, which it makes a bad one. None of them counts as a line when lines are numbered.
 
 ### Errors
-- A comma at either end of a list, or two together, makes a missing item. Any other bad item gets the error that it would get alone. `0bda:` has no comma, so its fault is an empty identifier.
+- A comma at either end of a list, or two together, is refused as a missing item, and the error quotes the whole word, vendors included. Any other bad item gets the error that it would get alone. `0bda:` has no comma, so its fault is an empty identifier.
 - A comma among the vendors, or in a device that's asked about, makes a bad identifier.
 - The error for a split range quotes its two words as written, with one space between them, whatever white space the line has there. If the list goes on after the space, as in `0bda:0100 -01ff,0200`, the second word can't be a flag, and is refused as a bad one.
 - An error's message shows any character of the quoted word that isn't printable ASCII by its code, as in `'\u{feff}0bda'`. The `Problem` holds the word as it was written.
 
 ### Answers and reports
-- The lint is meant for tens of thousands of rules at most. Larger layers aren't refused.
-- The lint also lists a deliberate narrow exception to a wide rule, as SPEC.md's wording requires. There's no way to silence a pair.
 - Conflicts come in order of their earlier rule, and then of their later one.
 - An explanation's lines, and the flags in a conflict's line, are in byte order of name, so capitals come first.
 - A layer's name, and the name of a flag that was built in code, come from the calling program, and are printed as they're given.
 - A report cites a rule by its line, or by its number, from 1, if it was built in code. A rule with no line is cited that way even if it has an item's number.
-- A rule doesn't record which text it came from, so if a program joins two loaded layers' rules into one layer, two of them can be cited alike. The positions in a `Decision` or a `Conflict` still tell them apart.
 
 ### Comparisons
 - A change is formed from runs. For one flag and one vendor, a run is a longest stretch of consecutive products for which the flag changes, with one old deciding rule (or none) and one new (or none). The runs of consecutive vendors are joined, as far as they go, if they have the same first product, last product and deciding rules. Nothing else is joined, and two rules that read alike are still two rules.
 - A flag's total is exact, and the report gives it in decimal.
 - A rule that decides a flag for some device isn't overridden for that flag, even if its decision changes nothing.
 - Line numbers, item numbers and positions don't matter to whether a rule's flag is new, so a second copy of an old rule isn't new. Every flag in a renamed layer is, unless an old layer of that name had it.
-- Two stacks of 10,000 rules compare within five seconds, for one vendor or for thousands, if up to 100 of each stack's rules are wide, the rest are for single devices, and every rule has up to five flags. Beyond that, README.md's measured times are enough, and no stack is refused.
+- Two stacks of 10,000 rules compare within five seconds, for one vendor or for thousands, if up to 100 of each stack's rules are wide, the rest are for single devices, and every rule has up to five flags. Beyond that, README.md's measured times are enough.

@@ -1,6 +1,9 @@
 # quirks
-A Stet package that works out which hardware quirks apply to a device, from layers of rules, finds the rules in a layer that contradict each other, and shows what a change to the layers would do.
+This Stet package works out which hardware quirks apply to a device, and why. A quirk is a flag, such as `fix_capacity`, and a rule sets or clears flags for a range of vendor and product identifiers. Rules come in layers, such as a driver's defaults, a distribution's patches and a site's own overrides. A list of layers, lowest first, is a stack.
 
+Before you ship a layer, the package can also find the rules in it that contradict each other, and show which devices it would change.
+
+## Finding a device's quirks
 Add it to your program with `stet add PATH/TO/THIS/FOLDER local/quirks`, and then:
 
 ```stet
@@ -24,7 +27,7 @@ uas is cleared by site line 1 (0bda:0000-0158)
 site: line 1 (0bda:0000-0158) and line 2 (0bda:0158-ffff) disagree on uas for 0bda:0158
 ```
 
-demo/main.stet is a longer example, with three layers beside it.
+The package reads no files itself, so you pass it each layer's text. demo/main.stet is a longer example, with three layers beside it.
 
 | Call | What it does |
 |-|-|
@@ -37,25 +40,21 @@ demo/main.stet is a longer example, with three layers beside it.
 | `compare(old_layers, new_layers)` | Returns a `Comparison` of two stacks: its `changes`, each flag's `totals`, and the new rules that are `overridden`. Rules are given by position, as in an answer. |
 | `compare_report(old_layers, new_layers)` | The same, as lines of text. |
 
-The package reads no files itself. `resolve` looks at each rule once. For 100,000 rules it takes under a millisecond if few of them match, and 5 to 10 ms if they all do. `lint` looks at each pair, so ten times the rules take a hundred times as long or more: about 0.1 s for 10,000 rules and 15 s for 100,000. Its time also grows with the flags on overlapping rules: 10,000 rules that all overlap and agree take about 0.5 s with one flag each, 3 s with five and 12 s with twenty. Its memory grows with the conflicts: 5,000 overlapping rules that set and clear a flag in turn have 6.25 million, and their report takes about 2 GB.
-
 ## Writing a layer
     0bda:0100-01ff            +fix_capacity -uas   # A range of one vendor's products
     1b21-1b22:0000-ffff       +long_reset_delay    # Every 16-bit product of two vendors
     0bda:0129,0139,0150-015f  +no_autosuspend      # A list: two products and a range
 
-Each line has vendors, a colon and products, and then the flags to set (`+`) or clear (`-`). Identifiers are hexadecimal, up to ffffffff, and a range includes both ends. A flag's name is made of ASCII letters, digits, `_`, `.` and `-`, and can't start with `-`. A `#` starts a comment, even in the middle of a word.
+Each line has vendors, a colon and products, and then the flags to set (`+`) or clear (`-`). Identifiers are hexadecimal, and a range includes both ends. A flag's name is made of ASCII letters, digits, `_`, `.` and `-`, and can't start with `-`. A `#` starts a comment, even in the middle of a word. Put no spaces in a range or a list.
 
-The products can be a list, with commas between its items and no spaces. Each item is a product or a range, and gives a rule of its own, in the order written, with the line's vendors, flags and number. From then on they're ordinary rules: each is as narrow as its own item, and a report cites it with that item alone, as in `site line 3 (0bda:0139)`. Items may come in any order, and may repeat or overlap. They're never merged. An empty one, as in `0bda:0129,,0139`, is refused, and so is a list of vendors. A list can be any length, and a million items load in about 0.2 s, even if they repeat. Each rule has its own copy of the flags, so a list takes the memory that its items would on separate lines.
+The products can be a list, but the vendors can't. Each item is a product or a range, and gives a rule of its own, in the order written, with the line's vendors, flags and number. Items may come in any order, and may repeat or overlap, and they're never merged. An empty one, as in `0bda:0129,,0139`, is refused.
 
-If two or more items on one line have the same first and last product, however they're spelled, every report cites each of them with its number too, as in `site line 1 item 2 (0bda:0150)`. The number counts all of the line's items from 1. It's kept in the rule's `item`, so it stays the same if your program reorders or drops rules. No other rule has one, even if its item overlaps another or is repeated on another line.
-
-Put no spaces in a range. A line such as `0bda:0100 -01ff +uas` or `0bda:0029,0100 -01ff +uas` is refused, because its devices and its first flag, closed up, would also be devices. That goes for a real flag whose name happens to be hexadecimal too, so to clear one such as `cdc` first on the line, write the product as a range of one: `0bda:0158-0158 -cdc`. A split range with a second slip can still load, as one product with an oddly named flag cleared. `0bda:0100 -01fg` and `0bda:0100 -01ff-uas` do, with flags named `01fg` and `01ff-uas`. So does one that runs backward, such as `0bda:01ff -0100`, or whose end is too large for an identifier.
-
-A comment may hold any character but a vertical tab, a form feed, U+0085, U+2028 or U+2029. Some editors show those as line breaks, so a rule that followed one would look live and be left out. Such a line is refused.
+A report cites an item's rule with that item alone, as in `site line 3 (0bda:0139)`. If two or more items on one line have the same first and last product, however they're spelled, it gives each one's number too, as in `site line 1 item 2 (0bda:0150)`. The number counts all of the line's items from 1. It's kept in the rule's `item`, so it stays the same if your program reorders or drops rules. No other rule has one, even if its item overlaps another or is repeated on another line.
 
 ## Which rule decides
-Each flag is decided separately, among the rules that match the device and name that flag. The highest layer wins, then the rule that matches the fewest devices, and then the later rule.
+Each flag is decided separately, among the rules that match the device and name that flag. The highest layer wins, then the rule that matches the fewest devices (its number of vendors times its number of products), and then the later rule.
+
+So a higher layer overrides only the flags that it names, and to turn a flag off, it has to clear it. A flag that no matching rule names has no decision, and counts as not set.
 
 ## Comparing two stacks
 Before you ship a layer or take new defaults, ask which devices would behave differently:
@@ -84,9 +83,38 @@ distribution line 1 (0bda:0150) never decides uas
 
 A flag changes for a device if it's set under one stack and not under the other. A cleared flag and one with no rule both count as not set, and nothing changes if only the deciding rule differs.
 
-The last lines are for rules with a new flag that they decide for no device at all. A rule's flag is new unless the old stack has a rule with the same ranges that gives it the same value, in a layer of the same name. With no changes and no such rules, the report is empty.
+The last lines are for the overridden rules, which have a new flag that they decide for no device at all. A rule's flag is new unless the old stack has a rule with the same ranges that gives it the same value, in a layer of the same name. With no changes and no such rules, the report is empty.
 
-These times are for `compare_report` on two stacks of the same size, which have almost no device's rule in common. A wide rule here spans thousands of vendors, and names every flag. Each item of a list counts as a rule. A busy machine can take nearly twice as long.
+## Limits
+### What a layer can't hold
+- An identifier has 32 bits, so the highest is ffffffff. That covers USB, PCI, HID and FireWire.
+- There's no `*` for "any identifier", since how narrow it is would depend on the bus. Write `0000-ffff`.
+- A line such as `0bda:0100 -01ff +uas` or `0bda:0029,0100 -01ff +uas` is refused as a split range, because its devices and its first flag, closed up, would also be devices. That goes for a real flag whose name happens to be hexadecimal too. To clear one such as `cdc` first on the line, write the product as a range of one: `0bda:0158-0158 -cdc`.
+- A comment can't hold a vertical tab, a form feed, U+0085, U+2028 or U+2029. Some editors show those as line breaks, so a rule that followed one would look live and be left out. Such a line is refused.
+
+### Slips that aren't caught
+- A split range with a second slip can still load, as one product with an oddly named flag cleared. `0bda:0100 -01fg` and `0bda:0100 -01ff-uas` do, with flags named `01fg` and `01ff-uas`. So does one that runs backward, such as `0bda:01ff -0100`, or whose end is too large for an identifier. Likewise, `0bda:0129 +0139` sets a flag named `0139`.
+- Flag names are case-sensitive, and there's no list of known flags, so a misspelled name is a new flag. An override of `-UAS` leaves `uas` set, and no report warns of it.
+
+### What may surprise you
+- A list can beat an exception that a range wouldn't, since each item is a rule that's as narrow as itself. After `0bda:0150 -uas`, the line `0bda:0150,0151 +uas` sets the flag for `0bda:0150`, but `0bda:0150-0151 +uas` leaves it cleared.
+- The lint also lists a deliberate narrow exception to a wide rule, and there's no way to silence a pair.
+- A line ends in LF, CR LF or CR, so CR CR LF counts as two line endings when lines are numbered.
+- A rule doesn't record which text it came from, so if your program joins two loaded layers' rules into one layer, two of them can be cited alike. The positions in a `Decision` or a `Conflict` still tell them apart.
+- Your own code panics if it makes a backward `IdRange`, by writing `IdRange { first, last }` or by assigning to one of its ends. `IdRange.between` returns none instead.
+
+### Time and memory
+No layer, list or stack is refused for its size, so a call can run out of memory. Each item of a list counts as a rule here.
+
+**Loading** a list of a million items takes about 0.2 s, even if they repeat. Each rule has its own copy of the flags, so a list takes the memory that its items would on separate lines. One line with 10,000 items and 2,000 flags takes 1.4 GB.
+
+**Resolving** looks at each rule once. For 100,000 rules it takes under a millisecond if few of them match, and 5 to 10 ms if they all do.
+
+**The lint** is meant for tens of thousands of rules at most. It looks at each pair, so ten times the rules take a hundred times as long or more: about 0.1 s for 10,000 rules and 15 s for 100,000. Its time also grows with the flags on overlapping rules: 10,000 rules that all overlap and agree take about 0.5 s with one flag each, 3 s with five and 12 s with twenty. Its memory grows with the conflicts: 5,000 overlapping rules that set and clear a flag in turn have 6.25 million, and their report takes about 2 GB.
+
+**A comparison** takes no longer for wider ranges. For each flag, it stops at every vendor where one of that flag's rules begins or ends, and goes through those of its rules that match that vendor. So it's slow when many rules for one flag each span many such stops, and each further flag on those rules costs as much again. Wide rules that cross can also make a long report, since 1,000 each way can give a million changes.
+
+These times are for `compare_report` on two stacks of the same size, which have almost no device's rule in common. A wide rule here spans thousands of vendors, and names every flag. A busy machine can take nearly twice as long.
 
 | Each stack | Time |
 |-|-|
@@ -99,53 +127,38 @@ These times are for `compare_report` on two stacks of the same size, which have 
 | A million for single devices, and 10 wide rules | 6 s, and 1.1 GB |
 | 10,000 wide rules that all overlap | 27 s |
 
-How wide a range is doesn't matter. For each flag, a comparison stops at every vendor where one of that flag's rules begins or ends, and goes through those of its rules that match that vendor. So it's slow when many rules for one flag each span many such stops, and each further flag on those rules costs as much again. Wide rules that cross can also make a long report, since 1,000 each way can give a million changes.
-
 ## What's proved
-Each item of a list counts as a rule of its own here.
+These hold for any layers, any text and all identifier ranges. Each item of a list counts as a rule of its own. No call panics or runs forever, though one can run out of memory.
 
-For any layers, and all identifier ranges:
-- The overlap of two ranges is exactly the devices that are in both.
+**Answers**
 - `resolve` answers for exactly the flags that a matching rule names. Each is traced to one rule, which matches the device, gives the flag that value, and outranks every other matching rule that names it.
-- `lint` lists a pair, once, exactly when the two rules share a device and give some flag opposite values. It names just those devices and flags, each flag once.
-- `explain` has one line for each flag in `resolve`'s answer, in order of name, which gives its value and cites the deciding layer and rule. `lint_report` has one line for each of `lint`'s conflicts, in order, which cites both rules and names every flag in dispute. Neither has any other lines.
-- A device or a range is printed, in a report or by itself, as text that means exactly that device or range in a layer.
-- An override is never beaten by a lower layer.
-- A new top layer changes nothing for the devices and flags that it isn't about.
-- A general rule never beats an exception that's strictly inside it, in the same layer. That doesn't hold for a list as a whole: after `0bda:0150 -uas`, the line `0bda:0150,0151 +uas` wins, since its first item is just as narrow and comes later.
-- In a layer that passes the lint, every rule gets its way unless a higher layer overrides it.
-- If `lint_report` is empty, no two rules in the layer disagree about any device.
+- An override is never beaten by a lower layer, and a new top layer changes nothing for the devices and flags that it isn't about. A general rule never beats an exception that's strictly inside it, in the same layer.
 
-For any two stacks:
-- Wherever a flag changes, exactly one of `compare`'s changes covers that device and flag. It has the right direction, and the two decisions that `resolve` gives. No change covers anything else.
-- A change goes on through its vendors' products for as long as the same two rules decide. Neighboring vendors share a change if they have the same products and deciding rules.
-- Changes come in byte order of flag, then by first vendor, and then by first product.
-- Each flag that changes has one total, in the same order, which adds up the devices in its changes each way.
-- A rule's flag is listed as never decided exactly when it's new and no device's answer under the new stack traces it to that rule. Each such rule is listed once, in the stack's order, with those flags in byte order.
-- A stack compared with itself has no changes, totals or overridden rules.
-- `compare_report` has a line for each change, each flag's total right after its changes, and then a line for each overridden rule. Each line says what the data does, and there are no others.
+**The lint**
+- `lint` lists a pair, once, exactly when the two rules share a device and give some flag opposite values. It names just those flags, each once, and the overlap of the two ranges, which is exactly the devices that are in both.
+- If `lint_report` is empty, no two rules in the layer disagree about any device, and every rule gets its way unless a higher layer overrides it.
 
-These proofs take the standard library's word that a sort asks only for the keys of the list's own items.
+**Comparisons**
+- Wherever a flag changes, exactly one of `compare`'s changes covers that device and flag, with the right direction and the two decisions that `resolve` gives. No change covers anything else, and a stack compared with itself has nothing to report.
+- A change goes on through its vendors' products for as long as the same two rules decide, and neighboring vendors share one if they have the same products and deciding rules. Changes come in byte order of flag, then by first vendor, and then by first product. Each flag that changes has one total, in the same order, which adds up the devices in its changes each way.
+- A rule is overridden for a flag exactly when the flag is new and no device's answer under the new stack traces it to that rule. Each such rule is listed once, in the stack's order, with those flags in byte order.
 
-For any text:
-- `Layer.parse` succeeds exactly when every line is blank, a comment or a well-formed rule, and no comment holds one of the five rare line breaks, as grammar.stet defines them. Otherwise its error names the layer and the first bad line.
-- A line such as `0bda:0100 -01ff +uas` or `0bda:0029,0100 -01ff +uas` is refused, whenever its devices and its first flag, closed up, would also be devices. Its error quotes those two words.
-- A loaded layer has exactly one rule for each item on each line, in the order written, and no others. Products without a comma are one item. Each rule has its line's number, that item as its products, and exactly the vendors and flags written there, with each name's case kept.
-- A loaded rule has an item's number exactly when another item on its line has the same first and last product. It's the number of the item that gave the rule, and the rule's citation shows it in decimal.
-- No two rules that were loaded from one text are cited alike, wherever a program moves them.
-- A line never decides a flag for a product that's in none of its items.
-- A layer that was well formed before there were lists still loads, as one rule for each line that holds one, with the ranges and flags written there.
-- `Device.parse` succeeds exactly when it's given two identifiers with a colon between them, and returns those.
-- An error's `Problem` is true of the bad line or device, and holds the very part that's at fault, as faults.stet defines it.
-- Only a list's first bad item is blamed. If it's empty, the error says that an item is missing, and quotes the whole word. Otherwise the error is about that item's own fault.
-- A comment is only blamed if the line has no fault before it, and then for its first rare line break.
-- An error's message begins with the layer's name as it was given, and the bad line's number in decimal. It quotes the whole of the part that's at fault, with each character as itself or by its code.
-- An error's message is one line of printable ASCII, if the layer's name is, so a layer's text can't act on a terminal through it.
+**Reports**
+- `explain` has a line for each flag in the answer, in order of name, and `lint_report` has one for each conflict, in order. `compare_report` has one for each change, each flag's total right after its changes, and then one for each overridden rule. Each line gives the same flags, values and rules as the data, and there are no other lines.
+- A device or a range is printed as text that means exactly that device or range in a layer. No two rules that were loaded from one text are cited alike, wherever a program moves them.
 
-No call panics or runs forever, though it can run out of memory. But your own code panics if it makes a backward `IdRange`, by writing `IdRange { first, last }` or by assigning to one of its ends. `IdRange.between` returns none instead.
+**Loading**
+- `Layer.parse` succeeds exactly when every line is blank, a comment or a well-formed rule, as grammar.stet defines them. So it refuses the split ranges and the comments that are listed under "What a layer can't hold". `Device.parse` succeeds exactly when it's given two identifiers with a colon between them, and returns those.
+- A loaded layer has exactly one rule for each item on each line, in the order written, and no others. Products without a comma are one item. Each rule has its line's number, that item as its products, and exactly the vendors and flags written there, so a line never decides a flag for a product that's in none of its items. A rule has its item's number exactly when that item is repeated on its line, and its citation shows the number in decimal.
 
-These are only tested:
-- That a line's leftmost fault is the one reported. It's proved only for a split range, among a list's items, and for a comment.
-- The rest of a message's wording.
-- Which spelling of a device or a range is printed: at least four digits, in lower case, and one identifier for a range of one.
-- How long a list takes to load, and how long a comparison takes. slow/nested_comparison.stet is run by hand, and times the slowest known case of 10,000 rules with 100 wide ones and five flags.
+**Errors**
+- An error names the layer and the first bad line. Its `Problem` is true of that line, or of the bad device, and holds the very part that's at fault, as faults.stet defines it. A split range is blamed before anything else on its line, and only a list's first bad item is blamed. A comment is only blamed if there's no fault before it, and then for its first rare line break.
+- An error's message begins with the layer's name as it was given, and the line's number in decimal. It quotes the whole of the part that's at fault, with each character as itself or by its code. It's one line of printable ASCII, if the layer's name is, so a layer's text can't act on a terminal through it.
+
+The proofs about comparisons take the standard library's word that a sort asks only for the keys of the list's own items.
+
+## What's only tested
+- If a line has several faults, the leftmost is reported. That's proved only in the three cases above: a split range, a list's items and a comment.
+- The words of an error's message, around the part that it quotes, are checked against examples.
+- A device or a range is printed with at least four digits, in lower case, and a range of one as one identifier.
+- A list of a million items loads within two seconds, and two stacks of 10,000 rules, with 100 wide ones and five flags, compare within five. slow/nested_comparison.stet times the slowest known case of that, and is run by hand. The other times and sizes above were only measured.
