@@ -93,6 +93,8 @@ fn changes_to(flag: Flag, old_bids: [Bid], new_bids: [Bid]) -> List<Change> {
       and new_sweep.vendor <= first <= new_sweep.last_vendor
 
     invariant are_found_up_to(changes, old_bids, new_bids, first)
+
+    // Only a neighbor can go on into vendor `first`, so no other change has to be looked at.
     invariant are_in_device_order(changes) and are_neighbors(neighbors, changes, first)
 
     // Neither stack tells these vendors apart.
@@ -189,13 +191,6 @@ fn add_differences(
   var neighbor_at: Size = 0
   for at, difference in found {
     invariant are_added(old changes, changes, flag, vendors, found[..at])
-    invariant every change in changes {
-      is_behind(change, vendors, if at == 0 { 0 } else { found[at - 1].products.last + 1 })
-    }
-
-    invariant are_neighbors(neighbors, changes, vendors.first)
-      and are_neighbors(next_neighbors, changes, vendors.last + 1)
-
     invariant neighbor_at <= neighbors.size
       and every position in neighbors[..neighbor_at] + next_neighbors {
         at > 0 and changes[position].devices.products.first <= found[at - 1].products.first
