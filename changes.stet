@@ -167,7 +167,9 @@ fn sets(decision: Decision?) -> Bool {
 // Records the differences that these vendors share, joining each to a neighbor if it can. The
 // neighbors are the positions of the changes that reach the vendor before, in order of product.
 // Returns the neighbors of the vendors that come next.
-fn add_differences(
+//
+// A slow comparison spends much of its time here, so this and its two helpers are inline.
+inline fn add_differences(
   edit changes: List<Change>,
   neighbors: [Size],
   flag: Flag,
@@ -206,7 +208,7 @@ fn add_differences(
 
 // Goes on from neighbors[start], and returns the index of the first neighbor that begins at this
 // product or later. If there's none, it returns their number.
-fn find_neighbor(changes: [Change], neighbors: [Size], start: Size, product: Id) -> Size {
+inline fn find_neighbor(changes: [Change], neighbors: [Size], start: Size, product: Id) -> Size {
   proved require start <= neighbors.size and every position in neighbors { position < changes.size }
 
   var at = start
@@ -216,7 +218,7 @@ fn find_neighbor(changes: [Change], neighbors: [Size], start: Size, product: Id)
 
 // Records a difference, as part of the change that the vendor before had, if that was just the
 // same. Only the one at `neighbor` could be. Returns the position of the change that now holds it.
-fn add_change(
+inline fn add_change(
   edit changes: List<Change>,
   neighbor: Size?,
   flag: Flag,

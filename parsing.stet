@@ -93,6 +93,8 @@ fn load_line(edit rules: List<Rule>, written: Str, line: Int) fails Problem {
 
   claim if fails problem { is_fault_in_line(written, problem) }
 
+  // Empty lines are common, and shouldn't pay for a search for words.
+  if written.is_empty() { return }
   (content, comment) = written.cut('#')
   words = content.words().list()
   if not words.is_empty() {
